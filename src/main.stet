@@ -1,0 +1,41 @@
+// The command: reads a column's description, and prints its equilibrium.
+import cli
+import io
+import system
+import ./grid { Grid }
+import ./input
+
+// Solves for the temperatures at which sunlight, infrared radiation and convection balance in a
+// column of air.
+data Options {
+  file: cli.File?,  // the column, in JSON (standard input if it's left out)
+}
+
+Options is cli.Cli { file as "FILE" }
+
+const program = "column-equilibrium"
+
+const bad_input: u8 = 2
+const output_lost: u8 = 3
+
+fn report_error(exit_code: u8, message: Str) -> u8 {
+  io.report(exit_code, "{system.unquoted_line("{program}: {message}")}")
+}
+
+fn main() -> u8 {
+  options = cli.read<Options>(program) catch e { return cli.report(e) }
+  source = io.reader_or_stdin(options.file?.path()).read_all() catch e {
+    return report_error(bad_input, "{e}")
+  }
+
+  given = input.parse(source) catch e { return report_error(bad_input, e.message) }
+  layers = Grid(given.pressure_edges_hpa) catch e {
+    return report_error(bad_input, "pressure_edges_hpa: {e}")
+  }
+
+  io.with_stdout(add => add("{layers.layer_count()} layers\n")) catch e {
+    return report_error(output_lost, "the output is incomplete: {e}")
+  }
+
+  0
+}
