@@ -1,13 +1,65 @@
-// The input file, with the limits that each value has by itself.
+// The input file, with the limits that each value has by itself. README.md describes the fields.
 import json { Json }
 
-pub data Input is Json { pressure_edges_hpa: List<F64> }
+pub type Fraction = F64 where 0.0 <= it <= 1.0, "must be from 0 to 1"
+pub type NonNegative = F64 where it >= 0.0, "can't be negative"
+pub type Cosine = F64 where 0.0 < it <= 1.0, "must be above 0 and at most 1"
+
+pub data Input is Json {
+  pressure_edges_hpa: List<F64>,
+  sunlight_w_m2: NonNegative,
+  cos_zenith: Cosine = 0.5,
+  surface_albedo: Fraction,
+  absorbers_kg_kg: Map<Text, Profile> = Map(),
+  infrared_bands: List<InfraredBand>,
+  solar_bands: List<SolarBand> = [],
+}
+
+// One value for the whole column, or one for each layer.
+pub type Profile = uniform(Fraction) | by_layer(List<Fraction>)
+
+pub Profile is Json { tag = :untagged }
+
+pub data InfraredBand is Json {
+  from_cm: NonNegative = 0.0,
+  to_cm: F64?,
+  absorption: Map<Text, Absorption>,
+}
+
+pub data SolarBand is Json { share: Fraction, absorption: Map<Text, Absorption> }
+
+// The cross-section of a kilogram of an absorber is m2_kg × (p / 1000 hPa) ^ pressure_exponent.
+pub data Absorption is Json { m2_kg: NonNegative, pressure_exponent: NonNegative = 0.0 }
 
 // The input can't be used, and `message` says where and why.
 pub data Invalid { message: Text }
 
+pub fn invalid(field: Str, reason: Str) -> Invalid { Invalid { message: "{field}: {reason}" } }
+
 pub fn parse(source: [u8]) -> Input {
   json.decode_strict<Input>(source, accepts_non_finite: false) catch e {
-    fail Invalid { message: "{e}" }
+    fail if e.path.is_empty() {
+      Invalid { message: "the input {e}" }
+    } else {
+      invalid(e.path, "{e.reason}")
+    }
+  }
+}
+
+// Returns a value for each layer. `field` names the profile in a failure.
+pub fn Profile.values(self, layer_count: Int, field: Str) -> List<F64> {
+  match self {
+    :uniform(value) => List.filled(layer_count, value)
+    :by_layer(values) => {
+      if values.size != layer_count {
+        fail invalid(
+          field,
+          "has {values.size.with_noun("value", "values")} for "
+            + layer_count.with_noun("layer", "layers"),
+        )
+      }
+
+      values.map(value => F64(value))
+    }
   }
 }

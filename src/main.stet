@@ -2,7 +2,7 @@
 import cli
 import io
 import system
-import ./grid { Grid }
+import ./column { Column }
 import ./input
 
 // Solves for the temperatures at which sunlight, infrared radiation and convection balance in a
@@ -28,12 +28,8 @@ fn main() -> u8 {
     return report_error(bad_input, "{e}")
   }
 
-  given = input.parse(source) catch e { return report_error(bad_input, e.message) }
-  layers = Grid(given.pressure_edges_hpa) catch e {
-    return report_error(bad_input, "pressure_edges_hpa: {e}")
-  }
-
-  io.with_stdout(add => add("{layers.layer_count()} layers\n")) catch e {
+  column = Column(input.parse(source)) catch e { return report_error(bad_input, e.message) }
+  io.with_stdout(add => add("{column.grid.layer_count()} layers\n")) catch e {
     return report_error(output_lost, "the output is incomplete: {e}")
   }
 

@@ -7,18 +7,41 @@ fn refusal(exit_code: Int, message: Str) -> CommandResult {
   CommandResult { exit_code, stderr: "column-equilibrium: {message}\n" }
 }
 
+const slab = """
+  \{
+    "pressure_edges_hpa": [0, 500, 1000],
+    "sunlight_w_m2": 320,
+    "surface_albedo": 0.25,
+    "absorbers_kg_kg": \{"gas": 0.001},
+    "infrared_bands": [\{"absorption": \{"gas": \{"m2_kg": 0.1}}}]
+  }
+  """
+
+fn run_edited(source: Str, before: Str, after: Str) -> CommandResult {
+  run_command("", input: source.replace(before, after))
+}
+
 test "a column is read from standard input" with scenarios {
-  with_tool(() => {
-    expect run_command("", input: `{"pressure_edges_hpa": [0, 500, 1000]}`).stdout == "2 layers\n"
-  })
+  with_tool(() => { expect run_command("", input: slab).stdout == "2 layers\n" })
 }
 
 test "input that can't be used exits with 2" with scenarios {
   with_tool(() => {
     expect run_command("x") == refusal(2, `"x": no such file or folder`)
-    expect run_command("", input: `{"pressure_edges_hpa": [0, 500, 500]}`) == refusal(
+    expect run_edited(slab, "500", "1000") == refusal(
       2,
       "pressure_edges_hpa: must rise strictly from the top down, but item [2] doesn't",
+    )
+    expect run_edited(slab, "0.25", "1.25") == refusal(2, "surface_albedo: must be from 0 to 1")
+    expect run_edited(slab, "320", "-1") == refusal(2, "sunlight_w_m2: can't be negative")
+    expect run_edited(slab, "0.001", "[0.001, 2]")
+      == refusal(2, "absorbers_kg_kg.gas[1]: must be from 0 to 1")
+    expect run_edited(slab, "320", "1e999") == refusal(2, "sunlight_w_m2: is out of range")
+    expect run_edited(slab, "320,", "320")
+      == refusal(2, "the input must be JSON, but has a syntax error at line 4, column 3")
+    expect run_edited(slab, "320,", `320, "zenith": 1,`) == refusal(
+      2,
+      "zenith: line 3: the name at column 25 isn't allowed here. Did you mean cos_zenith?",
     )
   })
 }

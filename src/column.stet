@@ -1,0 +1,125 @@
+// A column that's ready to solve: an input whose parts agree, with its absorbers turned into
+// optical depths.
+import ./grid { Grid }
+import ./input { Absorption, Input, invalid }
+
+pub type Column {
+  pub readonly grid: Grid,
+  pub readonly sunlight_w_m2: F64,
+  pub readonly cos_zenith: F64,
+  pub readonly surface_albedo: F64,
+  // Each list covers its whole spectrum, with clear bands for whatever the input leaves out.
+  pub readonly infrared_bands: List<InfraredBand>,
+  pub readonly solar_bands: List<SolarBand>,
+}
+
+// `depths` has each layer's vertical optical depth.
+pub data InfraredBand { from_cm: F64, to_cm: F64?, depths: List<F64> }
+pub data SolarBand { share: F64, depths: List<F64> }
+
+// Each absorber's mass fraction in each layer, by its name.
+type Amounts = Map<Text, List<F64>>
+
+const reference_pressure_hpa = 1000.0
+
+// Shares that are meant to add up to 1 may round to slightly more.
+const share_rounding = 1e-12
+
+pub fn Column.new(given: Input) -> Column {
+  claim if succeeds { identical(result.grid.edges_hpa, given.pressure_edges_hpa) }
+
+  grid = Grid(given.pressure_edges_hpa) catch e { fail invalid("pressure_edges_hpa", "{e}") }
+  var amounts = Amounts()
+  for name, profile in given.absorbers_kg_kg {
+    amounts[name] = profile.values(grid.layer_count(), "absorbers_kg_kg.{name}")
+  }
+
+  column = Column {
+    infrared_bands: infrared_spectrum(given.infrared_bands, grid, amounts),
+    solar_bands: solar_spectrum(given.solar_bands, grid, amounts),
+    grid,
+    sunlight_w_m2: given.sunlight_w_m2,
+    cos_zenith: given.cos_zenith,
+    surface_albedo: given.surface_albedo,
+  }
+
+  for layer in 0..column.grid.layer_count() {
+    if not column.absorbs_infrared(layer) {
+      fail invalid(
+        "infrared_bands",
+        "layer {layer + 1} absorbs no infrared, so it has no radiative temperature",
+      )
+    }
+  }
+
+  column
+}
+
+fn Column.absorbs_infrared(self, layer: Int) -> Bool {
+  @infrared_bands.any(band => band.depths[layer] > 0.0)
+}
+
+fn infrared_spectrum(
+  given: [input.InfraredBand],
+  grid: Grid,
+  amounts: Amounts,
+) -> List<InfraredBand> {
+  var bands = List<InfraredBand>(), covered_cm = 0.0
+  for index, band in given {
+    field = "infrared_bands[{index}]"
+    end_cm = band.to_cm else F64.infinity()
+    if band.from_cm < covered_cm { fail invalid(field, "starts before the last band ends") }
+    if end_cm <= band.from_cm { fail invalid(field, "to_cm must be above from_cm") }
+    if band.from_cm > covered_cm {
+      bands.push(InfraredBand { from_cm: covered_cm, to_cm: band.from_cm, depths: clear(grid) })
+    }
+
+    depths = optical_depths(band.absorption, grid, amounts, field)
+    bands.push(InfraredBand { from_cm: band.from_cm, to_cm: band.to_cm, depths })
+    covered_cm = end_cm
+  }
+
+  if covered_cm.is_finite() {
+    bands.push(InfraredBand { from_cm: covered_cm, to_cm: none, depths: clear(grid) })
+  }
+
+  bands
+}
+
+fn solar_spectrum(given: [input.SolarBand], grid: Grid, amounts: Amounts) -> List<SolarBand> {
+  var bands = List<SolarBand>(), share_left = 1.0
+  for index, band in given {
+    depths = optical_depths(band.absorption, grid, amounts, "solar_bands[{index}]")
+    bands.push(SolarBand { share: band.share, depths })
+    share_left -= band.share
+  }
+
+  if share_left < -share_rounding { fail invalid("solar_bands", "the shares add up to over 1") }
+  if share_left > 0.0 {
+    bands.push(SolarBand { share: share_left, depths: clear(grid) })
+  }
+
+  bands
+}
+
+fn clear(grid: Grid) -> List<F64> { List.filled(grid.layer_count(), 0.0) }
+
+fn optical_depths(
+  absorption: Map<Text, Absorption>,
+  grid: Grid,
+  amounts: Amounts,
+  field: Str,
+) -> List<F64> {
+  var depths = clear(grid)
+  for name, strength in absorption {
+    amount = amounts.get(name) else fail invalid(field, "{name} isn't in absorbers_kg_kg")
+    for layer in 0..depths.size {
+      broadening =
+        (grid.pressure_hpa(layer) / reference_pressure_hpa).pow(strength.pressure_exponent)
+      depths[layer] += strength.m2_kg * broadening * amount[layer] * grid.mass_kg_m2(layer)
+      if not depths[layer].is_finite() { fail invalid(field, "its optical depth overflows") }
+    }
+  }
+
+  depths
+}
