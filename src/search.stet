@@ -1,0 +1,58 @@
+// Looks for an equilibrium, by letting a cold column warm up until it stops changing. The steps
+// grow as it settles, so the search ends as fast as Newton's method, but follows the way that a
+// real column would go, and so passes by any unstable balance.
+//
+// The search only proposes. equilibrium.stet decides whether the result may be called one.
+import ./column { Column }
+import ./step { LinearBudget }
+
+pub data State { temperatures_k: List<F64> }
+
+// `escaped` holds the first state that was outside the search's bounds.
+pub type Outcome = settled(State) | escaped(State) | unsettled
+
+pub const coldest_k = 20.0
+pub const hottest_k = 2000.0
+
+const start_k = 100.0
+const settled_k = 1e-7
+
+// No step may change a temperature by more than this share of itself.
+const largest_change = 0.05
+
+const least_damping = 1e-12
+const max_attempts = 2000
+
+pub fn cold_start(column: Column) -> State {
+  State { temperatures_k: List.filled(column.grid.level_count(), start_k) }
+}
+
+pub fn search(column: Column, start: State) -> Outcome {
+  var state = start, budget = LinearBudget(column, start.temperatures_k), damping = 1.0
+  for _ in 0..max_attempts {
+    if budget.step(damping) is some(warming) and is_small(warming, state) {
+      for level, change in warming { state.temperatures_k[level] += change }
+      if not state.is_in_bounds() { return :escaped(state) }
+
+      // A heavily damped step is short even far from equilibrium.
+      if warming.all(change => change.abs() * (1.0 + damping) < settled_k) {
+        return :settled(state)
+      }
+
+      budget = LinearBudget(column, state.temperatures_k)
+      damping = max(damping / 2.0, least_damping)
+    } else {
+      damping *= 4.0
+    }
+  }
+
+  :unsettled
+}
+
+fn is_small(warming: [F64], state: State) -> Bool {
+  every level in 0..warming.size {
+    warming[level].abs() <= largest_change * state.temperatures_k[level]
+  }
+}
+
+fn State.is_in_bounds(self) -> Bool { @temperatures_k.all(t => coldest_k <= t <= hottest_k) }

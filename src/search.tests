@@ -1,0 +1,42 @@
+import ./input { Input }
+import ./samples { gray }
+
+// The temperature of a black body that emits the gray samples' 240 W/m².
+const effective_k = 255.0644
+
+fn outcome_of(given: Input) -> Outcome {
+  column = Column(given)
+  search(column, cold_start(column))
+}
+
+fn settled(given: Input) -> State {
+  :settled(state) = outcome_of(given) else panic("the search didn't settle")
+  state
+}
+
+test "under n black layers, the k-th level from the top emits k times the sunlight" {
+  layer_count = each(1, 2, 7)
+  for level, kelvin in settled(gray(layer_count, 1e4)).temperatures_k {
+    expect kelvin.is_near(effective_k * F64(level + 1).pow(0.25), 1e-3)
+  }
+}
+
+test "thin gray layers approach the exact two-stream solution" {
+  temperatures = settled(gray(40, 2.0)).temperatures_k
+  for layer in 0..40 {
+    depth = 2.0 * (F64(layer) + 0.5) / 40.0
+    expect temperatures[layer].is_near(effective_k * ((1.0 + depth) / 2.0).pow(0.25), 0.02)
+  }
+
+  expect temperatures[40].is_near(effective_k * 2.0.pow(0.25), 0.02)
+}
+
+test "air that's almost clear still reaches the skin temperature" {
+  temperatures = settled(gray(3, 1e-30)).temperatures_k
+  expect temperatures[..3].all(t => t.is_near(effective_k * 0.5.pow(0.25), 1e-3))
+  expect temperatures[3].is_near(effective_k, 1e-3)
+}
+
+test "the search stops if the column freezes or burns without end" {
+  expect outcome_of(Input { ..gray(3, 1.0), sunlight_w_m2: each(0.0, 1e9) }) is :escaped(_)
+}
