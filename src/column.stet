@@ -1,7 +1,7 @@
 // A column that's ready to solve: an input whose parts agree, with its absorbers turned into
 // optical depths.
 import ./grid { Grid }
-import ./input { Absorption, Input, invalid }
+import ./input { Absorption, Input, TemperatureRange, invalid }
 
 pub type Column {
   pub readonly grid: Grid,
@@ -11,6 +11,8 @@ pub type Column {
   // Each list covers its whole spectrum, with clear bands for whatever the input leaves out.
   pub readonly infrared_bands: List<InfraredBand>,
   pub readonly solar_bands: List<SolarBand>,
+  pub readonly tolerance_w_m2: F64,
+  pub readonly range: TemperatureRange,
 }
 
 // `depths` has each layer's vertical optical depth.
@@ -27,6 +29,8 @@ const share_rounding = 1e-12
 
 pub fn Column.new(given: Input) -> Column {
   claim if succeeds { identical(result.grid.edges_hpa, given.pressure_edges_hpa) }
+  claim if succeeds { identical(result.tolerance_w_m2, given.tolerance_w_m2) }
+  claim if succeeds { identical(result.range, given.temperature_range_k) }
 
   grid = Grid(given.pressure_edges_hpa) catch e { fail invalid("pressure_edges_hpa", "{e}") }
   var amounts = Amounts()
@@ -41,6 +45,8 @@ pub fn Column.new(given: Input) -> Column {
     sunlight_w_m2: given.sunlight_w_m2,
     cos_zenith: given.cos_zenith,
     surface_albedo: given.surface_albedo,
+    tolerance_w_m2: given.tolerance_w_m2,
+    range: given.temperature_range_k,
   }
 
   for layer in 0..column.grid.layer_count() {

@@ -3,6 +3,7 @@ import json { Json }
 
 pub type Fraction = F64 where 0.0 <= it <= 1.0, "must be from 0 to 1"
 pub type NonNegative = F64 where it >= 0.0, "can't be negative"
+pub type Positive = F64 where it > 0.0, "must be above 0"
 pub type Cosine = F64 where 0.0 < it <= 1.0, "must be above 0 and at most 1"
 
 pub data Input is Json {
@@ -13,7 +14,15 @@ pub data Input is Json {
   absorbers_kg_kg: Map<Text, Profile> = Map(),
   infrared_bands: List<InfraredBand>,
   solar_bands: List<SolarBand> = [],
+  tolerance_w_m2: Positive = 0.001,
+  temperature_range_k: TemperatureRange = TemperatureRange {},
 }
+
+// This is well inside the search's bounds, so that a search which leaves those is out of range.
+pub type RangeEnd = F64 where 50.0 <= it <= 1000.0, "must be from 50 to 1000"
+
+pub data TemperatureRange is Json { low: RangeEnd = 100.0, high: RangeEnd = 373.0 }
+  where low < high, "low must be below high"
 
 // One value for the whole column, or one for each layer.
 pub type Profile = uniform(Fraction) | by_layer(List<Fraction>)

@@ -3,7 +3,10 @@ import cli
 import io
 import system
 import ./column { Column }
+import ./equilibrium
+import ./explain { explain }
 import ./input
+import ./search
 
 // Solves for the temperatures at which sunlight, infrared radiation and convection balance in a
 // column of air.
@@ -15,6 +18,7 @@ Options is cli.Cli { file as "FILE" }
 
 const program = "column-equilibrium"
 
+const no_equilibrium: u8 = 1
 const bad_input: u8 = 2
 const output_lost: u8 = 3
 
@@ -29,7 +33,11 @@ fn main() -> u8 {
   }
 
   column = Column(input.parse(source)) catch e { return report_error(bad_input, e.message) }
-  io.with_stdout(add => add("{column.grid.layer_count()} layers\n")) catch e {
+  found = equilibrium.solve(column, search.cold_start(column)) catch e {
+    return report_error(no_equilibrium, "no equilibrium: {explain(column, e)}")
+  }
+
+  io.with_stdout(add => add("{found.surface_k().to_fixed(3)} K\n")) catch e {
     return report_error(output_lost, "the output is incomplete: {e}")
   }
 

@@ -22,7 +22,7 @@ fn run_edited(source: Str, before: Str, after: Str) -> CommandResult {
 }
 
 test "a column is read from standard input" with scenarios {
-  with_tool(() => { expect run_command("", input: slab).stdout == "2 layers\n" })
+  with_tool(() => { expect run_command("", input: slab).stdout == "295.407 K\n" })
 }
 
 test "input that can't be used exits with 2" with scenarios {
@@ -43,5 +43,18 @@ test "input that can't be used exits with 2" with scenarios {
       2,
       "zenith: line 3: the name at column 25 isn't allowed here. Did you mean cos_zenith?",
     )
+  })
+}
+
+test "a column with no equilibrium exits with 1, says why and prints nothing" with scenarios {
+  with_tool(() => {
+    expect run_edited(slab, "320", "3200")
+      == refusal(1, "no equilibrium: temperatures go out of range: the surface rises above 373 K")
+    expect run_edited(slab, "320", "1")
+      == refusal(1, "no equilibrium: temperatures go out of range: layer 1 falls below 100 K")
+
+    strict = run_edited(slab, "320,", `320, "tolerance_w_m2": 1e-300,`)
+    expect strict.exit_code == 1 and strict.stdout == ""
+    expect strict.stderr.ends_with("W/m2, which is over the tolerance of 1e-300\n")
   })
 }

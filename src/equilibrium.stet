@@ -1,0 +1,77 @@
+// Decides what may be called an equilibrium. Only this module can make one, and the reports take
+// nothing else.
+import ./column { Column }
+import ./input { TemperatureRange }
+import ./radiation { Budget, Flux, Radiation, optics_of }
+import ./search { State }
+
+pub type Equilibrium {
+  pub readonly column: Column,
+  pub readonly state: State,
+  pub readonly flows: List<Flow>,      // for each edge
+  pub readonly budgets: List<Budget>,  // for each level
+}
+  // As much energy goes down through each edge as comes up. The first edge is the top of the
+  // column.
+  claim @flows.size == @column.grid.edges_hpa.size
+  claim every flow in @flows { is_balanced(flow, @column.tolerance_w_m2) }
+
+  // Every temperature is in range.
+  claim @state.temperatures_k.size == @column.grid.edges_hpa.size
+  claim every kelvin in @state.temperatures_k { @column.range.low <= kelvin <= @column.range.high }
+
+// The energy that crosses an edge, in W/m².
+pub data Flow { radiation: Flux }
+
+pub type NoEquilibrium = out_of_range(Excess) | unbalanced(Imbalance) | unsettled
+
+// The level that's furthest out of range.
+pub data Excess { level: Int, is_too_hot: Bool }
+
+// The first edge that's out of balance.
+pub data Imbalance { edge: Int, net_down_w_m2: F64 }
+
+spec fn is_balanced(flow: Flow, tolerance: F64) -> Bool {
+  incoming = flow.radiation.solar_down + flow.radiation.infrared_down
+  outgoing = flow.radiation.solar_up + flow.radiation.infrared_up
+  (incoming - outgoing).abs() <= tolerance
+}
+
+pub fn Flow.net_down(self) -> F64 { @radiation.net_down() }
+
+pub fn solve(column: Column, start: State) -> Equilibrium {
+  claim if succeeds { identical(result.column, column) }
+
+  match search.search(column, start) {
+    :settled(state) => check(column, state)
+    :escaped(state) => fail NoEquilibrium.out_of_range(excess(column.range, state))
+    :unsettled => fail NoEquilibrium.unsettled
+  }
+}
+
+// Works out the flows afresh from the temperatures, and takes nothing else from the search.
+fn check(column: Column, state: State) -> Equilibrium {
+  require state.temperatures_k.size == column.grid.edges_hpa.size
+  claim if succeeds { identical(result.column, column) }
+
+  if not state.temperatures_k.all(kelvin => column.range.low <= kelvin <= column.range.high) {
+    fail NoEquilibrium.out_of_range(excess(column.range, state))
+  }
+
+  radiation = Radiation(column, optics_of(column, state.temperatures_k))
+  flows =
+    List.filled_by(column.grid.level_count(), edge => Flow { radiation: radiation.edges[edge] })
+  if flows.find_where(flow => not (flow.net_down().abs() <= column.tolerance_w_m2)) is some(edge) {
+    fail NoEquilibrium.unbalanced(Imbalance { edge, net_down_w_m2: flows[edge].net_down() })
+  }
+
+  Equilibrium { column, state, flows, budgets: radiation.levels }
+}
+
+fn excess(range: TemperatureRange, state: State) -> Excess {
+  level = state.temperatures_k.find_max_by(kelvin => max(kelvin / range.high, range.low / kelvin))
+    else panic("a column has at least two levels")
+  Excess { level, is_too_hot: state.temperatures_k[level] > range.high }
+}
+
+pub fn Equilibrium.surface_k(self) -> F64 { @state.temperatures_k[@column.grid.layer_count()] }

@@ -1,0 +1,46 @@
+import ./input { Input }
+import ./samples { gray }
+
+fn solve_cold(given: Input) -> Equilibrium {
+  column = Column(given)
+  solve(column, search.cold_start(column))
+}
+
+test "the check refuses temperatures that are slightly off, at any level" {
+  found = solve_cold(gray(3, 1.0))
+  var state = copy found.state
+  expect check(found.column, state) succeeds
+  state.temperatures_k[each(0..4)] += each(-0.01, 0.01)
+  expect check(found.column, state) fails NoEquilibrium.unbalanced(_)
+}
+
+test "balance at the top isn't enough" {
+  // One black layer hides the surface from space.
+  found = solve_cold(gray(1, 1e4))
+  var state = copy found.state
+  state.temperatures_k[1] += 1.0
+  expect check(found.column, state) fails NoEquilibrium.unbalanced(Imbalance { edge: 1, .. })
+}
+
+test "a tolerance that floats can't meet gives no equilibrium" {
+  expect solve_cold(Input {
+    ..gray(9, 1.0),
+    tolerance_w_m2: 1e-300,
+  }) fails NoEquilibrium.unbalanced(_)
+}
+
+test "the range judges the result, and doesn't change it" {
+  // The layer is at 255 K, and the surface at 303 K.
+  base = gray(1, 1e4)
+  narrow = Input { ..base, temperature_range_k: TemperatureRange { low: 255.0, high: 304.0 } }
+  expect solve_cold(narrow).state == solve_cold(base).state
+  expect solve_cold(Input {
+    ..base,
+    temperature_range_k: TemperatureRange { high: 303.0 },
+  }) fails NoEquilibrium.out_of_range(Excess { level: 1, is_too_hot: true })
+
+  expect solve_cold(Input {
+    ..base,
+    temperature_range_k: TemperatureRange { low: 256.0 },
+  }) fails NoEquilibrium.out_of_range(Excess { level: 0, is_too_hot: false })
+}

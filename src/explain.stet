@@ -1,0 +1,20 @@
+// Says why a column has no equilibrium.
+import ./column { Column }
+import ./equilibrium { Excess, NoEquilibrium }
+
+pub fn explain(column: Column, failure: NoEquilibrium) -> Text {
+  match failure {
+    :out_of_range(excess) => "temperatures go out of range: {describe(column, excess)}"
+    :unbalanced(imbalance) => "at {column.grid.edges_hpa[imbalance.edge]} hPa, incoming and "
+      + "outgoing energy differ by {imbalance.net_down_w_m2.abs()} W/m2, which is over the "
+      + "tolerance of {column.tolerance_w_m2}"
+    :unsettled => "the search ended before the temperatures settled"
+  }
+}
+
+fn describe(column: Column, excess: Excess) -> Text {
+  is_surface = excess.level == column.grid.layer_count()
+  place = if is_surface { "the surface" } else { "layer {excess.level + 1}" }
+  if excess.is_too_hot { return "{place} rises above {column.range.high} K" }
+  "{place} falls below {column.range.low} K"
+}
