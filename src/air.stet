@@ -1,3 +1,4 @@
 // The properties of Earth's air.
 
-pub const gravity = 9.80665  // m/s²
+pub const gravity = 9.80665       // m/s²
+pub const specific_heat = 1004.0  // J/kg/K, of dry air at constant pressure

@@ -6,7 +6,9 @@ import ./column { Column }
 import ./equilibrium
 import ./explain { explain }
 import ./input
+import ./report
 import ./search
+import ./summary { Summary }
 
 // Solves for the temperatures at which sunlight, infrared radiation and convection balance in a
 // column of air.
@@ -37,7 +39,7 @@ fn main() -> u8 {
     return report_error(no_equilibrium, "no equilibrium: {explain(column, e)}")
   }
 
-  io.with_stdout(add => add("{found.surface_k().to_fixed(3)} K\n")) catch e {
+  io.with_stdout(add => add(report.text(Summary(found)))) catch e {
     return report_error(output_lost, "the output is incomplete: {e}")
   }
 

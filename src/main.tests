@@ -21,8 +21,12 @@ fn run_edited(source: Str, before: Str, after: Str) -> CommandResult {
   run_command("", input: source.replace(before, after))
 }
 
-test "a column is read from standard input" with scenarios {
-  with_tool(() => { expect run_command("", input: slab).stdout == "295.407 K\n" })
+const slab_report: [u8] = embed "golden/slab.txt"
+
+test "a column is read from standard input, and its equilibrium is printed" with scenarios {
+  with_tool(() => {
+    expect run_command("", input: slab) == CommandResult { stdout: slab_report.utf8_lossy() }
+  })
 }
 
 test "input that can't be used exits with 2" with scenarios {

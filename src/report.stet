@@ -1,0 +1,89 @@
+// Lays out a run's numbers for a person to read.
+import unicode
+import ./summary { Edge, Layer, Summary }
+
+pub fn text(summary: Summary) -> Text {
+  [headline(summary), layer_table(summary.layers), edge_table(summary.edges)].join("\n")
+}
+
+fn headline(summary: Summary) -> Text {
+  facts([
+    ["Equilibrium", "within {summary.tolerance_w_m2} W/m2 at every edge"],
+    ["Incoming", "{fixed(summary.incoming_w_m2)} W/m2"],
+    ["Outgoing", "{fixed(summary.outgoing_w_m2)} W/m2"],
+    ["Surface", "{fixed(summary.surface_temperature_k)} K"],
+  ])
+}
+
+fn layer_table(layers: [Layer]) -> Text {
+  var rows: List<List<Text>> = [
+    ["layer", "pressure", "temperature", "solar", "infrared"],
+    ["", "hPa", "K", "K/day", "K/day"],
+  ]
+
+  for index, layer in layers {
+    rows.push([
+      "{index + 1}",
+      pressure(layer.pressure_hpa),
+      fixed(layer.temperature_k),
+      fixed(layer.solar_heating_k_day),
+      fixed(layer.infrared_heating_k_day),
+    ])
+  }
+
+  "Layers\n" + numbers(rows)
+}
+
+fn edge_table(edges: [Edge]) -> Text {
+  var rows: List<List<Text>> = [
+    ["pressure", "solar", "solar", "infrared", "infrared", "net"],
+    ["hPa", "down", "up", "down", "up", "down"],
+  ]
+
+  for edge in edges {
+    rows.push([
+      pressure(edge.pressure_hpa),
+      fixed(edge.solar_down_w_m2),
+      fixed(edge.solar_up_w_m2),
+      fixed(edge.infrared_down_w_m2),
+      fixed(edge.infrared_up_w_m2),
+      fixed(edge.net_down_w_m2),
+    ])
+  }
+
+  "Energy flows at the edges, in W/m2\n" + numbers(rows)
+}
+
+fn facts(rows: [List<Text>]) -> Text { unicode.format_table(rows, []) }
+
+fn numbers(rows: [List<Text>]) -> Text {
+  unicode.format_table(rows, List.filled(rows[0].size, unicode.Align.right))
+}
+
+// Rounding first keeps a tiny negative number from showing its sign.
+fn fixed(number: F64) -> Text { number.round_to(3).to_fixed(3) }
+
+// Three places would make the layers of a high model top look alike.
+fn pressure(hpa: F64) -> Text {
+  if 0.0 < hpa < 0.1 { scientific(hpa) } else { fixed(hpa) }
+}
+
+// Four significant digits of a number that isn't negative.
+fn scientific(number: F64) -> Text {
+  if number < F64.smallest_normal() { return "{number}" }
+  exponent = number.log10().floor()
+  digits = (number / 10.0.pow(exponent)).to_fixed(3)
+  if digits == "10.000" { "1.000e{exponent + 1.0}" } else { "{digits}e{exponent}" }
+}
+
+test fixed {
+  -1e-9   => "0.000"
+  -1.2346 => "-1.235"
+}
+
+test pressure {
+  0.0           => "0.000"
+  0.00012345678 => "1.235e-4"
+  0.00999999    => "1.000e-2"
+  1013.25       => "1013.250"
+}

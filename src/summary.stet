@@ -1,0 +1,70 @@
+// The numbers that a run reports, whatever the format.
+import ./air
+import ./equilibrium { Equilibrium }
+
+pub data Summary {
+  surface_temperature_k: F64,
+  incoming_w_m2: F64,
+  outgoing_w_m2: F64,
+  tolerance_w_m2: F64,
+  layers: List<Layer>,
+  edges: List<Edge>,
+}
+
+pub data Layer {
+  pressure_hpa: F64,
+  temperature_k: F64,
+  solar_heating_k_day: F64,
+  infrared_heating_k_day: F64,
+}
+
+pub data Edge {
+  pressure_hpa: F64,
+  solar_down_w_m2: F64,
+  solar_up_w_m2: F64,
+  infrared_down_w_m2: F64,
+  infrared_up_w_m2: F64,
+  net_down_w_m2: F64,
+}
+
+const seconds_per_day = 86400.0
+
+pub fn Summary.new(found: Equilibrium) -> Summary {
+  // The totals that are reported agree within the tolerance, and not just the ones that were
+  // checked.
+  claim (result.incoming_w_m2 - result.outgoing_w_m2).abs() <= found.column.tolerance_w_m2
+
+  grid = found.column.grid
+  top = found.flows[0].radiation
+  Summary {
+    surface_temperature_k: found.surface_k(),
+    incoming_w_m2: top.solar_down + top.infrared_down,
+    outgoing_w_m2: top.solar_up + top.infrared_up,
+    tolerance_w_m2: found.column.tolerance_w_m2,
+    layers: List.filled_by(grid.layer_count(), index => Layer(found, index)),
+    edges: List.filled_by(grid.level_count(), index => Edge(found, index)),
+  }
+}
+
+fn Layer.new(found: Equilibrium, index: Int) -> Layer {
+  budget = found.budgets[index]
+  k_day_per_w_m2 = seconds_per_day / (air.specific_heat * found.column.grid.mass_kg_m2(index))
+  Layer {
+    pressure_hpa: found.column.grid.pressure_hpa(index),
+    temperature_k: found.state.temperatures_k[index],
+    solar_heating_k_day: budget.solar_absorbed * k_day_per_w_m2,
+    infrared_heating_k_day: (budget.infrared_absorbed - budget.emitted) * k_day_per_w_m2,
+  }
+}
+
+fn Edge.new(found: Equilibrium, index: Int) -> Edge {
+  flow = found.flows[index]
+  Edge {
+    pressure_hpa: found.column.grid.edges_hpa[index],
+    solar_down_w_m2: flow.radiation.solar_down,
+    solar_up_w_m2: flow.radiation.solar_up,
+    infrared_down_w_m2: flow.radiation.infrared_down,
+    infrared_up_w_m2: flow.radiation.infrared_up,
+    net_down_w_m2: flow.net_down(),
+  }
+}
