@@ -1,7 +1,7 @@
 // A column that's ready to solve: an input whose parts agree, with its absorbers turned into
 // optical depths.
 import ./grid { Grid }
-import ./input { Absorption, Input, TemperatureRange, invalid }
+import ./input { Absorption, Convection, Input, TemperatureRange, invalid }
 
 pub type Column {
   pub readonly grid: Grid,
@@ -11,6 +11,7 @@ pub type Column {
   // Each list covers its whole spectrum, with clear bands for whatever the input leaves out.
   pub readonly infrared_bands: List<InfraredBand>,
   pub readonly solar_bands: List<SolarBand>,
+  pub readonly convection: Convection,
   pub readonly tolerance_w_m2: F64,
   pub readonly range: TemperatureRange,
 }
@@ -45,6 +46,7 @@ pub fn Column.new(given: Input) -> Column {
     sunlight_w_m2: given.sunlight_w_m2,
     cos_zenith: given.cos_zenith,
     surface_albedo: given.surface_albedo,
+    convection: given.convection,
     tolerance_w_m2: given.tolerance_w_m2,
     range: given.temperature_range_k,
   }

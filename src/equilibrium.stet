@@ -2,6 +2,7 @@
 // nothing else.
 import ./column { Column }
 import ./input { TemperatureRange }
+import ./lapse
 import ./radiation { Budget, Flux, Radiation, optics_of }
 import ./search { State }
 
@@ -20,8 +21,17 @@ pub type Equilibrium {
   claim @state.temperatures_k.size == @column.grid.edges_hpa.size
   claim every kelvin in @state.temperatures_k { @column.range.low <= kelvin <= @column.range.high }
 
+  // Heat only convects upward, and only between levels that are mixed.
+  claim @state.mixed.size == @column.grid.edges_hpa.size - 1
+  claim every flow in @flows { flow.convective_up >= 0.0 }
+  claim every edge in 0..@flows.size {
+    if edge == 0 or not @state.mixed[edge - 1] { @flows[edge].convective_up == 0.0 }
+  }
+
+  claim follows_rising_air(@column, @state)
+
 // The energy that crosses an edge, in W/m².
-pub data Flow { radiation: Flux }
+pub data Flow { radiation: Flux, convective_up: F64 }
 
 pub type NoEquilibrium = out_of_range(Excess) | unbalanced(Imbalance) | unsettled
 
@@ -34,10 +44,10 @@ pub data Imbalance { edge: Int, net_down_w_m2: F64 }
 spec fn is_balanced(flow: Flow, tolerance: F64) -> Bool {
   incoming = flow.radiation.solar_down + flow.radiation.infrared_down
   outgoing = flow.radiation.solar_up + flow.radiation.infrared_up
-  (incoming - outgoing).abs() <= tolerance
+  (incoming - outgoing - flow.convective_up).abs() <= tolerance
 }
 
-pub fn Flow.net_down(self) -> F64 { @radiation.net_down() }
+pub fn Flow.net_down(self) -> F64 { @radiation.net_down() - @convective_up }
 
 pub fn solve(column: Column, start: State) -> Equilibrium {
   claim if succeeds { identical(result.column, column) }
@@ -52,20 +62,38 @@ pub fn solve(column: Column, start: State) -> Equilibrium {
 // Works out the flows afresh from the temperatures, and takes nothing else from the search.
 fn check(column: Column, state: State) -> Equilibrium {
   require state.temperatures_k.size == column.grid.edges_hpa.size
+  require state.mixed.size == column.grid.edges_hpa.size - 1
   claim if succeeds { identical(result.column, column) }
 
   if not state.temperatures_k.all(kelvin => column.range.low <= kelvin <= column.range.high) {
     fail NoEquilibrium.out_of_range(excess(column.range, state))
   }
 
+  if not follows_rising_air(column, state) { panic("the search left a layer off its slope") }
+
   radiation = Radiation(column, optics_of(column, state.temperatures_k))
-  flows =
-    List.filled_by(column.grid.level_count(), edge => Flow { radiation: radiation.edges[edge] })
+  flows = List.filled_by(column.grid.level_count(), edge => {
+    // Rising air carries up whatever radiation brings down. It can't do the reverse, which is left
+    // to show as an imbalance.
+    flux = radiation.edges[edge]
+    is_rising = edge > 0 and state.mixed[edge - 1] and flux.net_down() > 0.0
+    Flow { radiation: flux, convective_up: if is_rising { flux.net_down() } else { 0.0 } }
+  })
+
   if flows.find_where(flow => not (flow.net_down().abs() <= column.tolerance_w_m2)) is some(edge) {
     fail NoEquilibrium.unbalanced(Imbalance { edge, net_down_w_m2: flows[edge].net_down() })
   }
 
   Equilibrium { column, state, flows, budgets: radiation.levels }
+}
+
+// No layer is unstable, and each one that's mixed is on the slope of rising air.
+fn follows_rising_air(column: Column, state: State) -> Bool {
+  every layer in 0..state.mixed.size {
+    lifted_k = lapse.lifted_k(column, layer, state.temperatures_k[layer + 1])
+    kelvin = state.temperatures_k[layer]
+    if state.mixed[layer] { kelvin == lifted_k } else { kelvin >= lifted_k }
+  }
 }
 
 fn excess(range: TemperatureRange, state: State) -> Excess {

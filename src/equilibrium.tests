@@ -44,3 +44,21 @@ test "the range judges the result, and doesn't change it" {
     temperature_range_k: TemperatureRange { low: 256.0 },
   }) fails NoEquilibrium.out_of_range(Excess { level: 0, is_too_hot: false })
 }
+
+test "the check refuses mixing that would have to carry heat down" {
+  // Mixing a stable column to the dry adiabat makes its surface too warm for radiation to sustain.
+  found = solve_cold(Input { ..gray(1, 1e4), convection: :dry })
+  surface_k = found.state.temperatures_k[0] / lapse.lifted_k(found.column, 0, 1.0)
+  temperatures_k: List<F64> = [lapse.lifted_k(found.column, 0, surface_k), surface_k]
+  expect check(found.column, State {
+    temperatures_k,
+    mixed: [true],
+  }) fails NoEquilibrium.unbalanced(Imbalance { edge: 1, .. })
+}
+
+test "the check notices an unstable layer, and a mixed one that's off its slope" {
+  column = Column(Input { ..gray(1, 1.0), convection: :dry })
+  expect follows_rising_air(column, State { temperatures_k: [247.0, 300.0], mixed: [false] })
+  expect not follows_rising_air(column, State { temperatures_k: [246.0, 300.0], mixed: [false] })
+  expect not follows_rising_air(column, State { temperatures_k: [247.0, 300.0], mixed: [true] })
+}

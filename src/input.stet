@@ -14,9 +14,15 @@ pub data Input is Json {
   absorbers_kg_kg: Map<Text, Profile> = Map(),
   infrared_bands: List<InfraredBand>,
   solar_bands: List<SolarBand> = [],
+  convection: Convection = :lapse_rate_k_km(6.5),
   tolerance_w_m2: Positive = 0.001,
   temperature_range_k: TemperatureRange = TemperatureRange {},
 }
+
+// What sets the slope of a convecting region.
+pub type Convection = off | dry | lapse_rate_k_km(Positive)
+
+pub Convection is Json
 
 // This is well inside the search's bounds, so that a search which leaves those is out of range.
 pub type RangeEnd = F64 where 50.0 <= it <= 1000.0, "must be from 50 to 1000"

@@ -12,6 +12,7 @@ const slab = """
     "pressure_edges_hpa": [0, 500, 1000],
     "sunlight_w_m2": 320,
     "surface_albedo": 0.25,
+    "convection": "off",
     "absorbers_kg_kg": \{"gas": 0.001},
     "infrared_bands": [\{"absorption": \{"gas": \{"m2_kg": 0.1}}}]
   }

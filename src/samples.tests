@@ -13,6 +13,7 @@ pub fn gas_of_depth(depth: F64) -> Map<Text, Absorption> {
 
 // Equal layers that absorb all infrared alike and no sunlight, over a surface that takes 240 W/m².
 // `depth` is the whole column's optical depth along the slanted path of diffuse light.
+// Convection is off.
 pub fn gray(layer_count: Int, depth: F64) -> Input {
   Input {
     pressure_edges_hpa: List.filled_by(layer_count + 1, i => 1000.0 * F64(i) / F64(layer_count)),
@@ -20,6 +21,7 @@ pub fn gray(layer_count: Int, depth: F64) -> Input {
     surface_albedo: 0.25,
     absorbers_kg_kg: Map.of_pairs([("gas", :uniform(0.001))]),
     infrared_bands: [band(0.0, none, depth / 1.66)],
+    convection: :off,
   }
 }
 

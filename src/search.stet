@@ -4,9 +4,11 @@
 //
 // The search only proposes. equilibrium.stet decides whether the result may be called one.
 import ./column { Column }
-import ./step { LinearBudget }
+import ./lapse
+import ./step { LinearBudget, Step }
 
-pub data State { temperatures_k: List<F64> }
+// Each level's temperature, and whether each layer is mixed with the level below it.
+pub data State { temperatures_k: List<F64>, mixed: List<Bool> }
 
 // `escaped` holds the first state that was outside the search's bounds.
 pub type Outcome = settled(State) | escaped(State) | unsettled
@@ -24,18 +26,21 @@ const least_damping = 1e-12
 const max_attempts = 2000
 
 pub fn cold_start(column: Column) -> State {
-  State { temperatures_k: List.filled(column.grid.level_count(), start_k) }
+  State {
+    temperatures_k: List.filled(column.grid.level_count(), start_k),
+    mixed: List.filled(column.grid.layer_count(), false),
+  }
 }
 
 pub fn search(column: Column, start: State) -> Outcome {
   var state = start, budget = LinearBudget(column, start.temperatures_k), damping = 1.0
   for _ in 0..max_attempts {
-    if budget.step(damping) is some(warming) and is_small(warming, state) {
-      for level, change in warming { state.temperatures_k[level] += change }
+    if budget.step(damping, state.mixed) is some(step) and is_small(step.warming_k, state) {
+      state.advance(column, step)
       if not state.is_in_bounds() { return :escaped(state) }
 
       // A heavily damped step is short even far from equilibrium.
-      if warming.all(change => change.abs() * (1.0 + damping) < settled_k) {
+      if step.warming_k.all(change => change.abs() * (1.0 + damping) < settled_k) {
         return :settled(state)
       }
 
@@ -47,6 +52,16 @@ pub fn search(column: Column, start: State) -> Outcome {
   }
 
   :unsettled
+}
+
+// The step is only linear, so this also puts each layer back on or above the slope of rising air.
+fn State.advance(edit self, column: Column, step: Step) {
+  @mixed = step.mixed
+  for level, change in step.warming_k { @temperatures_k[level] += change }
+  for layer in reverse 0..@mixed.size {
+    lifted_k = lapse.lifted_k(column, layer, @temperatures_k[layer + 1])
+    if @mixed[layer] or @temperatures_k[layer] < lifted_k { @temperatures_k[layer] = lifted_k }
+  }
 }
 
 fn is_small(warming: [F64], state: State) -> Bool {

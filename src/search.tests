@@ -40,3 +40,25 @@ test "air that's almost clear still reaches the skin temperature" {
 test "the search stops if the column freezes or burns without end" {
   expect outcome_of(Input { ..gray(3, 1.0), sunlight_w_m2: each(0.0, 1e9) }) is :escaped(_)
 }
+
+test "a black layer that convects stays at the effective temperature, over a cooler surface" {
+  state = settled(Input { ..gray(1, 1e4), convection: :lapse_rate_k_km(6.5) })
+  expect state.mixed == [true]
+  expect state.temperatures_k[0].is_near(effective_k, 1e-3)
+  expect state.temperatures_k[1].is_near(effective_k * 2.0.pow(0.190255), 1e-3)
+}
+
+test "a column that's stable anyway isn't changed by convection" {
+  // Radiation makes the surface 2^0.25 times as warm as the layer, and a dry adiabat allows
+  // 2^0.286.
+  state = settled(Input { ..gray(1, 1e4), convection: :dry })
+  expect state.mixed == [false]
+  expect state.temperatures_k[1].is_near(effective_k * 2.0.pow(0.25), 1e-3)
+}
+
+test "sunlight that's absorbed aloft drives convection there, over still air" {
+  var given = Input { ..gray(6, 30.0), convection: :lapse_rate_k_km(6.5) }
+  given.absorbers_kg_kg["haze"] = :by_layer([0.0, 0.0, 0.5, 0.0, 0.0, 0.0])
+  given.solar_bands = [input.SolarBand { share: 1.0, absorption: samples.absorbing("haze", 1.0) }]
+  expect settled(given).mixed == [false, true, false, false, false, false]
+}

@@ -1,0 +1,16 @@
+import ./input { Convection, Input }
+import ./samples { gray }
+
+// Lifts air from the surface at `from_hpa` to the middle of a single layer, at `to_hpa`.
+fn lift(convection: Convection, from_hpa: F64, to_hpa: F64, kelvin: F64) -> F64 {
+  edges: List<F64> = [2.0 * to_hpa - from_hpa, from_hpa]
+  lifted_k(Column(Input { ..gray(1, 1.0), pressure_edges_hpa: edges, convection }), 0, kelvin)
+}
+
+test "6.5 K/km gives the standard atmosphere at 5 km" {
+  expect lift(:lapse_rate_k_km(6.5), 1013.25, 540.20, 288.15).is_near(255.65, 0.01)
+}
+
+test "dry air keeps its potential temperature" {
+  expect lift(:dry, 1000.0, 500.0, 300.0).is_near(246.07, 0.01)
+}
