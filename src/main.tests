@@ -9,10 +9,9 @@ fn refusal(exit_code: Int, message: Str) -> CommandResult {
 
 const slab = """
   \{
-    "pressure_edges_hpa": [0, 500, 1000],
+    "pressure_edges_hpa": [0, 200, 500, 1000],
     "sunlight_w_m2": 320,
     "surface_albedo": 0.25,
-    "convection": "off",
     "absorbers_kg_kg": \{"gas": 0.001},
     "infrared_bands": [\{"absorption": \{"gas": \{"m2_kg": 0.1}}}]
   }
@@ -33,13 +32,13 @@ test "a column is read from standard input, and its equilibrium is printed" with
 test "input that can't be used exits with 2" with scenarios {
   with_tool(() => {
     expect run_command("x") == refusal(2, `"x": no such file or folder`)
-    expect run_edited(slab, "500", "1000") == refusal(
+    expect run_edited(slab, "500", "200") == refusal(
       2,
       "pressure_edges_hpa: must rise strictly from the top down, but item [2] doesn't",
     )
     expect run_edited(slab, "0.25", "1.25") == refusal(2, "surface_albedo: must be from 0 to 1")
     expect run_edited(slab, "320", "-1") == refusal(2, "sunlight_w_m2: can't be negative")
-    expect run_edited(slab, "0.001", "[0.001, 2]")
+    expect run_edited(slab, "0.001", "[0.001, 2, 0]")
       == refusal(2, "absorbers_kg_kg.gas[1]: must be from 0 to 1")
     expect run_edited(slab, "320", "1e999") == refusal(2, "sunlight_w_m2: is out of range")
     expect run_edited(slab, "320,", "320")

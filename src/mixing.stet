@@ -7,6 +7,8 @@ pub type Label = radiative | convective
 // other is a region by itself.
 pub data Region { top: Int, bottom: Int }
 
+pub fn Region.is_convecting(self) -> Bool { @top < @bottom }
+
 pub fn label(mixed: [Bool], layer: Int) -> Label {
   require 0 <= layer < mixed.size
 

@@ -12,13 +12,27 @@ fn headline(summary: Summary) -> Text {
     ["Incoming", "{fixed(summary.incoming_w_m2)} W/m2"],
     ["Outgoing", "{fixed(summary.outgoing_w_m2)} W/m2"],
     ["Surface", "{fixed(summary.surface_temperature_k)} K"],
+    ["Top of convection", convection_top(summary)],
+    ["Convecting regions", convecting_regions(summary)],
   ])
+}
+
+fn convection_top(summary: Summary) -> Text {
+  top_hpa = summary.convection_top_hpa else return "none rises from the surface"
+  "{pressure(top_hpa)} hPa"
+}
+
+fn convecting_regions(summary: Summary) -> Text {
+  if summary.convecting_regions.is_empty() { return "none" }
+  summary.convecting_regions
+    .map(span => "{pressure(span.top_hpa)} to {pressure(span.bottom_hpa)} hPa")
+    .join(", ")
 }
 
 fn layer_table(layers: [Layer]) -> Text {
   var rows: List<List<Text>> = [
-    ["layer", "pressure", "temperature", "solar", "infrared"],
-    ["", "hPa", "K", "K/day", "K/day"],
+    ["layer", "pressure", "temperature", "label", "solar", "infrared"],
+    ["", "hPa", "K", "", "K/day", "K/day"],
   ]
 
   for index, layer in layers {
@@ -26,6 +40,7 @@ fn layer_table(layers: [Layer]) -> Text {
       "{index + 1}",
       pressure(layer.pressure_hpa),
       fixed(layer.temperature_k),
+      "{layer.label.name}",
       fixed(layer.solar_heating_k_day),
       fixed(layer.infrared_heating_k_day),
     ])
@@ -36,8 +51,8 @@ fn layer_table(layers: [Layer]) -> Text {
 
 fn edge_table(edges: [Edge]) -> Text {
   var rows: List<List<Text>> = [
-    ["pressure", "solar", "solar", "infrared", "infrared", "net"],
-    ["hPa", "down", "up", "down", "up", "down"],
+    ["pressure", "solar", "solar", "infrared", "infrared", "convective", "net"],
+    ["hPa", "down", "up", "down", "up", "up", "down"],
   ]
 
   for edge in edges {
@@ -47,6 +62,7 @@ fn edge_table(edges: [Edge]) -> Text {
       fixed(edge.solar_up_w_m2),
       fixed(edge.infrared_down_w_m2),
       fixed(edge.infrared_up_w_m2),
+      fixed(edge.convective_up_w_m2),
       fixed(edge.net_down_w_m2),
     ])
   }

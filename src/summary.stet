@@ -1,19 +1,27 @@
 // The numbers that a run reports, whatever the format.
 import ./air
 import ./equilibrium { Equilibrium }
+import ./grid { Grid }
+import ./mixing { Label, Region }
 
 pub data Summary {
   surface_temperature_k: F64,
   incoming_w_m2: F64,
   outgoing_w_m2: F64,
   tolerance_w_m2: F64,
+  // The top of the region that rises from the surface, if there is one.
+  convection_top_hpa: F64?,
+  convecting_regions: List<Span>,
   layers: List<Layer>,
   edges: List<Edge>,
 }
 
+pub data Span { top_hpa: F64, bottom_hpa: F64 }
+
 pub data Layer {
   pressure_hpa: F64,
   temperature_k: F64,
+  label: Label,
   solar_heating_k_day: F64,
   infrared_heating_k_day: F64,
 }
@@ -24,6 +32,7 @@ pub data Edge {
   solar_up_w_m2: F64,
   infrared_down_w_m2: F64,
   infrared_up_w_m2: F64,
+  convective_up_w_m2: F64,
   net_down_w_m2: F64,
 }
 
@@ -34,16 +43,35 @@ pub fn Summary.new(found: Equilibrium) -> Summary {
   // checked.
   claim (result.incoming_w_m2 - result.outgoing_w_m2).abs() <= found.column.tolerance_w_m2
 
+  // Every layer is reported once, with its own temperature and label.
+  claim result.layers.size == found.column.grid.edges_hpa.size - 1
+  claim every index, layer in result.layers {
+    layer.temperature_k == found.state.temperatures_k[index]
+      and layer.label == mixing.label(found.state.mixed, index)
+  }
+
   grid = found.column.grid
   top = found.flows[0].radiation
+  regions = mixing.regions(found.state.mixed)
+  lowest = regions[regions.size - 1]
   Summary {
     surface_temperature_k: found.surface_k(),
     incoming_w_m2: top.solar_down + top.infrared_down,
     outgoing_w_m2: top.solar_up + top.infrared_up,
     tolerance_w_m2: found.column.tolerance_w_m2,
+    convection_top_hpa: if lowest.is_convecting() { grid.edges_hpa[lowest.top] } else { none },
+    convecting_regions: regions
+      .filter(region => region.is_convecting())
+      .map(region => Span(grid, region)),
     layers: List.filled_by(grid.layer_count(), index => Layer(found, index)),
     edges: List.filled_by(grid.level_count(), index => Edge(found, index)),
   }
+}
+
+fn Span.new(grid: Grid, region: Region) -> Span {
+  // The surface has no thickness, so a region that holds it ends at the last edge.
+  bottom_edge = min(region.bottom + 1, grid.layer_count())
+  Span { top_hpa: grid.edges_hpa[region.top], bottom_hpa: grid.edges_hpa[bottom_edge] }
 }
 
 fn Layer.new(found: Equilibrium, index: Int) -> Layer {
@@ -52,6 +80,7 @@ fn Layer.new(found: Equilibrium, index: Int) -> Layer {
   Layer {
     pressure_hpa: found.column.grid.pressure_hpa(index),
     temperature_k: found.state.temperatures_k[index],
+    label: mixing.label(found.state.mixed, index),
     solar_heating_k_day: budget.solar_absorbed * k_day_per_w_m2,
     infrared_heating_k_day: (budget.infrared_absorbed - budget.emitted) * k_day_per_w_m2,
   }
@@ -65,6 +94,7 @@ fn Edge.new(found: Equilibrium, index: Int) -> Edge {
     solar_up_w_m2: flow.radiation.solar_up,
     infrared_down_w_m2: flow.radiation.infrared_down,
     infrared_up_w_m2: flow.radiation.infrared_up,
+    convective_up_w_m2: flow.convective_up,
     net_down_w_m2: flow.net_down(),
   }
 }

@@ -1,17 +1,21 @@
-Equilibrium  within 0.001 W/m2 at every edge
-Incoming     320.000 W/m2
-Outgoing     320.000 W/m2
-Surface      295.407 K
+Equilibrium         within 0.001 W/m2 at every edge
+Incoming            320.000 W/m2
+Outgoing            320.000 W/m2
+Surface             286.660 K
+Top of convection   500.000 hPa
+Convecting regions  500.000 to 1000.000 hPa
 
 Layers
-layer  pressure  temperature  solar  infrared
-            hPa            K  K/day     K/day
-    1   250.000      233.289  0.000     0.000
-    2   750.000      261.180  0.000     0.000
+layer  pressure  temperature       label  solar  infrared
+            hPa            K              K/day     K/day
+    1   100.000      222.958   radiative  0.000     0.000
+    2   350.000      240.617   radiative  0.000     0.000
+    3   750.000      271.392  convective  0.000    -1.276
 
 Energy flows at the edges, in W/m2
-pressure    solar   solar  infrared  infrared    net
-     hPa     down      up      down        up   down
-   0.000  320.000  80.000     0.000   240.000  0.000
- 500.000  320.000  80.000    95.906   335.906  0.000
-1000.000  320.000  80.000   191.812   431.812  0.000
+pressure    solar   solar  infrared  infrared  convective    net
+     hPa     down      up      down        up          up   down
+   0.000  320.000  80.000     0.000   240.000       0.000  0.000
+ 200.000  320.000  80.000    40.242   280.242       0.000  0.000
+ 500.000  320.000  80.000    99.903   339.903       0.000  0.000
+1000.000  320.000  80.000   218.509   382.894      75.615  0.000

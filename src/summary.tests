@@ -1,0 +1,40 @@
+import ./column { Column }
+import ./input { Input, SolarBand }
+import ./samples { absorbing, gray }
+import ./search
+
+fn summarize(given: Input) -> Summary {
+  column = Column(given)
+  Summary(equilibrium.solve(column, search.cold_start(column)))
+}
+
+// Five thick layers, of which the second absorbs about this optical depth of sunlight.
+fn hazy(depth: F64) -> Summary {
+  var given = Input { ..gray(5, 30.0), convection: :lapse_rate_k_km(3.0) }
+  given.absorbers_kg_kg["haze"] = :by_layer([0.0, 0.001, 0.0, 0.0, 0.0])
+  given.solar_bands = [SolarBand { share: 1.0, absorption: absorbing("haze", depth / 2.0) }]
+  summarize(given)
+}
+
+test "with no convection there's no top, and every layer is radiative" {
+  summary = summarize(gray(3, 1.0))
+  expect summary.convection_top_hpa is none and summary.convecting_regions.is_empty()
+  expect summary.layers.all(layer => layer.label is :radiative)
+}
+
+test "a region aloft is listed, but isn't the top of convection" {
+  summary = hazy(50.0)
+  expect summary.convection_top_hpa is none
+  expect summary.convecting_regions == [Span { top_hpa: 0.0, bottom_hpa: 400.0 }]
+  expect summary.layers.map(layer => layer.label)
+    == [:convective, :convective, :radiative, :radiative, :radiative]
+}
+
+test "with two regions, the top is that of the lower one" {
+  // Below the haze, radiation alone would raise emission by 11% from layer 3 to 4, where the slope
+  // allows 12.5%, and by 10% from layer 4 to 5, where it allows 9%.
+  summary = hazy(0.7)
+  expect summary.convection_top_hpa == some(600.0)
+  expect summary.convecting_regions
+    == [Span { top_hpa: 0.0, bottom_hpa: 400.0 }, Span { top_hpa: 600.0, bottom_hpa: 1000.0 }]
+}
