@@ -1,13 +1,15 @@
 // A column that's ready to solve: an input whose parts agree, with its absorbers turned into
 // optical depths.
 import ./grid { Grid }
-import ./input { Absorption, Convection, Input, TemperatureRange, invalid }
+import ./input { Absorption, Convection, Input, TemperatureRange, invalid, vapor_name }
+import ./vapor { Relative, Vapor }
 
 pub type Column {
   pub readonly grid: Grid,
   pub readonly sunlight_w_m2: F64,
   pub readonly cos_zenith: F64,
   pub readonly surface_albedo: F64,
+  pub readonly vapor: Vapor,
   // Each list covers its whole spectrum, with clear bands for whatever the input leaves out.
   pub readonly infrared_bands: List<InfraredBand>,
   pub readonly solar_bands: List<SolarBand>,
@@ -16,11 +18,16 @@ pub type Column {
   pub readonly range: TemperatureRange,
 }
 
-// `depths` has each layer's vertical optical depth.
-pub data InfraredBand { from_cm: F64, to_cm: F64?, depths: List<F64> }
-pub data SolarBand { share: F64, depths: List<F64> }
+// `depths` has an item for each layer.
+pub data InfraredBand { from_cm: F64, to_cm: F64?, depths: List<Depth> }
+pub data SolarBand { share: F64, depths: List<Depth> }
 
-// Each absorber's mass fraction in each layer, by its name.
+// A layer's vertical optical depth: that of its other absorbers, and what each kg/kg of vapor adds.
+pub data Depth { dry: F64 = 0.0, per_vapor: F64 = 0.0 }
+
+pub fn Depth.total(self, vapor_kg_kg: F64) -> F64 { @dry + @per_vapor * vapor_kg_kg }
+
+// Each absorber's mass fraction in each layer, by its name. Vapor's is 1, to give depths per kg/kg.
 type Amounts = Map<Text, List<F64>>
 
 const reference_pressure_hpa = 1000.0
@@ -39,7 +46,13 @@ pub fn Column.new(given: Input) -> Column {
     amounts[name] = profile.values(grid.layer_count(), "absorbers_kg_kg.{name}")
   }
 
+  water = vapor_of(given.humidity, amounts.get(vapor_name), grid)
+  if given.humidity is not none or amounts.has(vapor_name) {
+    amounts[vapor_name] = List.filled(grid.layer_count(), 1.0)
+  }
+
   column = Column {
+    vapor: water,
     infrared_bands: infrared_spectrum(given.infrared_bands, grid, amounts),
     solar_bands: solar_spectrum(given.solar_bands, grid, amounts),
     grid,
@@ -64,7 +77,24 @@ pub fn Column.new(given: Input) -> Column {
 }
 
 fn Column.absorbs_infrared(self, layer: Int) -> Bool {
-  @infrared_bands.any(band => band.depths[layer] > 0.0)
+  vapor_kg_kg = if @vapor.is_present(layer) { 1.0 } else { 0.0 }
+  @infrared_bands.any(band => band.depths[layer].total(vapor_kg_kg) > 0.0)
+}
+
+pub fn Column.vapor_kg_kg(self, layer: Int, kelvin: F64) -> F64 {
+  @vapor.specific_humidity(layer, kelvin, @grid.pressure_hpa(layer))
+}
+
+fn vapor_of(humidity: input.Humidity?, fixed: List<F64>?, grid: Grid) -> Vapor {
+  given = humidity else return :fixed(fixed else List.filled(grid.layer_count(), 0.0))
+  if fixed is not none {
+    fail invalid("absorbers_kg_kg.{vapor_name}", "can't be given with humidity")
+  }
+
+  :relative(Relative {
+    humidities: given.relative.values(grid.layer_count(), "humidity.relative"),
+    minimum_kg_kg: given.minimum_kg_kg,
+  })
 }
 
 fn infrared_spectrum(
@@ -110,22 +140,23 @@ fn solar_spectrum(given: [input.SolarBand], grid: Grid, amounts: Amounts) -> Lis
   bands
 }
 
-fn clear(grid: Grid) -> List<F64> { List.filled(grid.layer_count(), 0.0) }
+fn clear(grid: Grid) -> List<Depth> { List.filled(grid.layer_count(), Depth {}) }
 
 fn optical_depths(
   absorption: Map<Text, Absorption>,
   grid: Grid,
   amounts: Amounts,
   field: Str,
-) -> List<F64> {
+) -> List<Depth> {
   var depths = clear(grid)
   for name, strength in absorption {
-    amount = amounts.get(name) else fail invalid(field, "{name} isn't in absorbers_kg_kg")
+    amount = amounts.get(name) else fail invalid(field, "no amount is given for {name}")
     for layer in 0..depths.size {
       broadening =
         (grid.pressure_hpa(layer) / reference_pressure_hpa).pow(strength.pressure_exponent)
-      depths[layer] += strength.m2_kg * broadening * amount[layer] * grid.mass_kg_m2(layer)
-      if not depths[layer].is_finite() { fail invalid(field, "its optical depth overflows") }
+      edit depth = if name == vapor_name { depths[layer].per_vapor } else { depths[layer].dry }
+      depth += strength.m2_kg * broadening * amount[layer] * grid.mass_kg_m2(layer)
+      if not depth.is_finite() { fail invalid(field, "its optical depth overflows") }
     }
   }
 

@@ -11,6 +11,7 @@ pub data Input is Json {
   sunlight_w_m2: NonNegative,
   cos_zenith: Cosine = 0.5,
   surface_albedo: Fraction,
+  humidity: Humidity? = none,
   absorbers_kg_kg: Map<Text, Profile> = Map(),
   infrared_bands: List<InfraredBand>,
   solar_bands: List<SolarBand> = [],
@@ -19,8 +20,14 @@ pub data Input is Json {
   temperature_range_k: TemperatureRange = TemperatureRange {},
 }
 
+// The absorber that's water vapor. Its amount comes from `humidity`, or else from
+// `absorbers_kg_kg`.
+pub const vapor_name = "h2o"
+
+pub data Humidity is Json { relative: Profile, minimum_kg_kg: Fraction = 0.0 }
+
 // What sets the slope of a convecting region.
-pub type Convection = off | dry | lapse_rate_k_km(Positive)
+pub type Convection = off | dry | moist | lapse_rate_k_km(Positive)
 
 pub Convection is Json
 

@@ -14,3 +14,20 @@ test "6.5 K/km gives the standard atmosphere at 5 km" {
 test "dry air keeps its potential temperature" {
   expect lift(:dry, 1000.0, 500.0, 300.0).is_near(246.07, 0.01)
 }
+
+test "the 20 °C pseudoadiabat is at about -8.5 °C at 500 hPa, as on a skew-T chart" {
+  expect lift(:moist, 1000.0, 500.0, 293.15).is_near(264.65, 0.5)
+}
+
+test "cold air has too little vapor to leave the dry adiabat" {
+  expect lift(:moist, 1000.0, 500.0, 150.0).is_near(lift(:dry, 1000.0, 500.0, 150.0), 1e-4)
+}
+
+test "one long lift matches two short ones" {
+  halfway_k = lift(:moist, 1000.0, 730.0, 300.0)
+  expect lift(:moist, 730.0, 500.0, halfway_k).is_near(lift(:moist, 1000.0, 500.0, 300.0), 1e-5)
+}
+
+test "air that's past boiling still cools as it rises" {
+  expect 400.0 < lift(:moist, 1000.0, 500.0, 500.0) < 500.0
+}

@@ -35,8 +35,14 @@ pub fn Budget.heating(self) -> F64 { @solar_absorbed + @infrared_absorbed - @emi
 
 pub fn Optics.new(column: Column, level: Int, kelvin: F64) -> Optics {
   is_surface = level == column.grid.layer_count()
+  vapor_kg_kg = if is_surface { 0.0 } else { column.vapor_kg_kg(level, kelvin) }
   infrared = column.infrared_bands.map(band => {
-    absorptivity = if is_surface { 1.0 } else { absorbed_share(band.depths[level] * diffusivity) }
+    absorptivity = if is_surface {
+      1.0
+    } else {
+      absorbed_share(band.depths[level].total(vapor_kg_kg) * diffusivity)
+    }
+
     emission = absorptivity * planck.band_emission(kelvin, band.from_cm, band.to_cm)
     InfraredOptics { absorptivity, emission }
   })
@@ -46,7 +52,7 @@ pub fn Optics.new(column: Column, level: Int, kelvin: F64) -> Optics {
       return SolarOptics { beam: 1.0 - column.surface_albedo, diffuse: 0.0 }
     }
 
-    depth = band.depths[level]
+    depth = band.depths[level].total(vapor_kg_kg)
     SolarOptics {
       beam: absorbed_share(depth / column.cos_zenith),
       diffuse: absorbed_share(depth * diffusivity),

@@ -31,8 +31,8 @@ fn convecting_regions(summary: Summary) -> Text {
 
 fn layer_table(layers: [Layer]) -> Text {
   var rows: List<List<Text>> = [
-    ["layer", "pressure", "temperature", "label", "solar", "infrared"],
-    ["", "hPa", "K", "", "K/day", "K/day"],
+    ["layer", "pressure", "temperature", "label", "vapor", "solar", "infrared"],
+    ["", "hPa", "K", "", "kg/kg", "K/day", "K/day"],
   ]
 
   for index, layer in layers {
@@ -41,6 +41,7 @@ fn layer_table(layers: [Layer]) -> Text {
       pressure(layer.pressure_hpa),
       fixed(layer.temperature_k),
       "{layer.label.name}",
+      scientific(layer.vapor_kg_kg),
       fixed(layer.solar_heating_k_day),
       fixed(layer.infrared_heating_k_day),
     ])

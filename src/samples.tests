@@ -1,6 +1,6 @@
 // Inputs that several modules' tests share.
 import ./air
-import ./input { Absorption, InfraredBand, Input, SolarBand }
+import ./input { Absorption, Humidity, InfraredBand, Input, SolarBand }
 
 pub fn absorbing(name: Str, m2_kg: input.NonNegative) -> Map<Text, Absorption> {
   Map.of_pairs([("{name}", Absorption { m2_kg })])
@@ -22,6 +22,17 @@ pub fn gray(layer_count: Int, depth: F64) -> Input {
     absorbers_kg_kg: Map.of_pairs([("gas", :uniform(0.001))]),
     infrared_bands: [band(0.0, none, depth / 1.66)],
     convection: :off,
+  }
+}
+
+// A convecting column whose only absorber is vapor, which is gray.
+pub fn humid(layer_count: Int, relative: input.Fraction, m2_kg: input.NonNegative) -> Input {
+  Input {
+    ..gray(layer_count, 0.0),
+    humidity: Humidity { relative: :uniform(relative) },
+    absorbers_kg_kg: Map(),
+    infrared_bands: [InfraredBand { to_cm: none, absorption: absorbing("h2o", m2_kg) }],
+    convection: :lapse_rate_k_km(6.5),
   }
 }
 

@@ -1,5 +1,5 @@
 import ./input { Input }
-import ./samples { gray }
+import ./samples { gray, humid }
 
 // The temperature of a black body that emits the gray samples' 240 W/m².
 const effective_k = 255.0644
@@ -61,4 +61,15 @@ test "sunlight that's absorbed aloft drives convection there, over still air" {
   given.absorbers_kg_kg["haze"] = :by_layer([0.0, 0.0, 0.5, 0.0, 0.0, 0.0])
   given.solar_bands = [input.SolarBand { share: 1.0, absorption: samples.absorbing("haze", 1.0) }]
   expect settled(given).mixed == [false, true, false, false, false, false]
+}
+
+test "holding vapor at the amounts that the feedback reached gives the same temperatures" {
+  var given = humid(5, 0.8, 0.05)
+  column = Column(given)
+  moist = settled(given).temperatures_k
+  expect moist[5] > effective_k + 1.0
+
+  given.humidity = none
+  given.absorbers_kg_kg["h2o"] = :by_layer(List.filled_by(5, i => column.vapor_kg_kg(i, moist[i])))
+  for level, kelvin in settled(given).temperatures_k { expect kelvin.is_near(moist[level], 1e-6) }
 }

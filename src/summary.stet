@@ -22,6 +22,7 @@ pub data Layer {
   pressure_hpa: F64,
   temperature_k: F64,
   label: Label,
+  vapor_kg_kg: F64,
   solar_heating_k_day: F64,
   infrared_heating_k_day: F64,
 }
@@ -81,6 +82,7 @@ fn Layer.new(found: Equilibrium, index: Int) -> Layer {
     pressure_hpa: found.column.grid.pressure_hpa(index),
     temperature_k: found.state.temperatures_k[index],
     label: mixing.label(found.state.mixed, index),
+    vapor_kg_kg: found.column.vapor_kg_kg(index, found.state.temperatures_k[index]),
     solar_heating_k_day: budget.solar_absorbed * k_day_per_w_m2,
     infrared_heating_k_day: (budget.infrared_absorbed - budget.emitted) * k_day_per_w_m2,
   }

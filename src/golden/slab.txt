@@ -6,11 +6,11 @@ Top of convection   500.000 hPa
 Convecting regions  500.000 to 1000.000 hPa
 
 Layers
-layer  pressure  temperature       label  solar  infrared
-            hPa            K              K/day     K/day
-    1   100.000      222.958   radiative  0.000     0.000
-    2   350.000      240.617   radiative  0.000     0.000
-    3   750.000      271.392  convective  0.000    -1.276
+layer  pressure  temperature       label  vapor  solar  infrared
+            hPa            K              kg/kg  K/day     K/day
+    1   100.000      222.958   radiative      0  0.000     0.000
+    2   350.000      240.617   radiative      0  0.000     0.000
+    3   750.000      271.392  convective      0  0.000    -1.276
 
 Energy flows at the edges, in W/m2
 pressure    solar   solar  infrared  infrared  convective    net
