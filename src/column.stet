@@ -85,6 +85,12 @@ pub fn Column.vapor_kg_kg(self, layer: Int, kelvin: F64) -> F64 {
   @vapor.specific_humidity(layer, kelvin, @grid.pressure_hpa(layer))
 }
 
+// The same column with no moisture feedback, and the vapor that it has at these temperatures.
+pub fn Column.with_vapor_held(self, temperatures: [F64]) -> Column {
+  amounts = List.filled_by(@grid.layer_count(), layer => @vapor_kg_kg(layer, temperatures[layer]))
+  Column { ..self, vapor: :fixed(amounts) }
+}
+
 fn vapor_of(humidity: input.Humidity?, fixed: List<F64>?, grid: Grid) -> Vapor {
   given = humidity else return :fixed(fixed else List.filled(grid.layer_count(), 0.0))
   if fixed is not none {

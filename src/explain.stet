@@ -1,9 +1,13 @@
 // Says why a column has no equilibrium.
 import ./column { Column }
 import ./equilibrium { Excess, NoEquilibrium }
+import ./feedback
+import ./search { State }
 
-pub fn explain(column: Column, failure: NoEquilibrium) -> Text {
+pub fn explain(column: Column, start: State, failure: NoEquilibrium) -> Text {
   match failure {
+    :out_of_range(excess) if feedback.is_to_blame(column, start, excess) =>
+      "moisture feedback drives temperatures out of range: {describe(column, excess)}"
     :out_of_range(excess) => "temperatures go out of range: {describe(column, excess)}"
     :unbalanced(imbalance) => "at {column.grid.edges_hpa[imbalance.edge]} hPa, incoming and "
       + "outgoing energy differ by {imbalance.net_down_w_m2.abs()} W/m2, which is over the "

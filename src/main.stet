@@ -35,8 +35,9 @@ fn main() -> u8 {
   }
 
   column = Column(input.parse(source)) catch e { return report_error(bad_input, e.message) }
-  found = equilibrium.solve(column, search.cold_start(column)) catch e {
-    return report_error(no_equilibrium, "no equilibrium: {explain(column, e)}")
+  start = search.cold_start(column)
+  found = equilibrium.solve(column, start) catch e {
+    return report_error(no_equilibrium, "no equilibrium: {explain(column, start, e)}")
   }
 
   io.with_stdout(add => add(report.text(Summary(found)))) catch e {

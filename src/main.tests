@@ -62,3 +62,22 @@ test "a column with no equilibrium exits with 1, says why and prints nothing" wi
     expect strict.stderr.ends_with("W/m2, which is over the tolerance of 1e-300\n")
   })
 }
+
+const steamy = """
+  \{
+    "pressure_edges_hpa": [0, 50, 100, 200, 400, 600, 800, 1000],
+    "sunlight_w_m2": 300,
+    "surface_albedo": 0.25,
+    "humidity": \{"relative": 1},
+    "infrared_bands": [\{"absorption": \{"h2o": \{"m2_kg": 0.1}}}]
+  }
+  """
+
+const runaway = "moisture feedback drives temperatures out of range: the surface rises above 373 K"
+
+test "a runaway says so, and gives no profile" with scenarios {
+  with_tool(() => {
+    expect run_command("", input: steamy).exit_code == 0
+    expect run_edited(steamy, "300", "500") == refusal(1, "no equilibrium: {runaway}")
+  })
+}
