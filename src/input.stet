@@ -16,6 +16,7 @@ pub data Input is Json {
   infrared_bands: List<InfraredBand>,
   solar_bands: List<SolarBand> = [],
   convection: Convection = :lapse_rate_k_km(6.5),
+  change: Change? = none,
   tolerance_w_m2: Positive = 0.001,
   temperature_range_k: TemperatureRange = TemperatureRange {},
 }
@@ -25,6 +26,8 @@ pub data Input is Json {
 pub const vapor_name = "h2o"
 
 pub data Humidity is Json { relative: Profile, minimum_kg_kg: Fraction = 0.0 }
+
+pub data Change is Json { absorber: Text, factor: NonNegative }
 
 // What sets the slope of a convecting region.
 pub type Convection = off | dry | moist | lapse_rate_k_km(Positive)

@@ -2,12 +2,9 @@
 import cli
 import io
 import system
-import ./column { Column }
-import ./equilibrium
-import ./explain { explain }
+import ./experiment
 import ./input
 import ./report
-import ./search
 import ./summary { Summary }
 
 // Solves for the temperatures at which sunlight, infrared radiation and convection balance in a
@@ -34,13 +31,14 @@ fn main() -> u8 {
     return report_error(bad_input, "{e}")
   }
 
-  column = Column(input.parse(source)) catch e { return report_error(bad_input, e.message) }
-  start = search.cold_start(column)
-  found = equilibrium.solve(column, start) catch e {
-    return report_error(no_equilibrium, "no equilibrium: {explain(column, start, e)}")
+  results = experiment.run(input.parse(source)) catch e {
+    return match e {
+      input.Invalid(invalid) => report_error(bad_input, invalid.message)
+      experiment.Unsolved(unsolved) => report_error(no_equilibrium, unsolved.message)
+    }
   }
 
-  io.with_stdout(add => add(report.text(Summary(found)))) catch e {
+  io.with_stdout(add => add(report.text(Summary(results.base)))) catch e {
     return report_error(output_lost, "the output is incomplete: {e}")
   }
 

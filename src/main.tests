@@ -81,3 +81,12 @@ test "a runaway says so, and gives no profile" with scenarios {
     expect run_edited(steamy, "300", "500") == refusal(1, "no equilibrium: {runaway}")
   })
 }
+
+test "a runaway after the change gives no profile either" with scenarios {
+  with_tool(() => {
+    drier = steamy.replace("300", "380").replace(`"relative": 1}`, `"relative": 0.1}`)
+    expect run_command("", input: drier).exit_code == 0
+    expect run_edited(drier, "0.25,", `0.25, "change": {"absorber": "h2o", "factor": 10},`)
+      == refusal(1, "no equilibrium with h2o x 10: {runaway}")
+  })
+}

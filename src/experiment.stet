@@ -1,0 +1,51 @@
+// A whole run: the equilibrium of the column as it's given, and then with the changed absorber.
+import ./change
+import ./column { Column }
+import ./equilibrium { Equilibrium }
+import ./explain { explain }
+import ./input { Change, Input, invalid }
+import ./search { State }
+
+pub data Results { base: Equilibrium, changed: Changed? }
+pub data Changed { change: Change, found: Equilibrium }
+
+// A column has no equilibrium, and `message` says which and why.
+pub data Unsolved { message: Text }
+
+pub fn run(given: Input) -> Results {
+  // The first equilibrium is on the given pressures, and is held to the given limits.
+  claim if succeeds { is_held_to(result.base, given) }
+
+  // There's a second just when a change was asked for, and the same goes for that.
+  claim if succeeds { (result.changed is none) == (given.change is none) }
+  claim if succeeds and result.changed is some(changed) { is_held_to(changed.found, given) }
+
+  column = Column(given)
+  wanted = given.change else return Results { base: solve_base(column), changed: none }
+
+  // Any mistake in the input is reported before the first search.
+  changed_input = change.apply(given, wanted)
+  changed_column = Column(changed_input) catch e { fail invalid("after the change", e.message) }
+  base = solve_base(column)
+
+  // Going on from the first equilibrium keeps to its branch, if the column has several.
+  found =
+    solve(changed_column, base.state, "no equilibrium with {wanted.absorber} x {wanted.factor}")
+  Results { base, changed: Changed { change: wanted, found } }
+}
+
+spec fn is_held_to(found: Equilibrium, given: Input) -> Bool {
+  identical(found.column.grid.edges_hpa, given.pressure_edges_hpa)
+    and identical(found.column.tolerance_w_m2, given.tolerance_w_m2)
+    and identical(found.column.range, given.temperature_range_k)
+}
+
+fn solve_base(column: Column) -> Equilibrium {
+  solve(column, search.cold_start(column), "no equilibrium")
+}
+
+fn solve(column: Column, start: State, heading: Str) -> Equilibrium {
+  equilibrium.solve(column, start) catch e {
+    fail Unsolved { message: "{heading}: {explain(column, start, e)}" }
+  }
+}
