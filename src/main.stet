@@ -4,8 +4,7 @@ import io
 import system
 import ./experiment
 import ./input
-import ./report
-import ./summary { Summary }
+import ./report { Report }
 
 // Solves for the temperatures at which sunlight, infrared radiation and convection balance in a
 // column of air.
@@ -38,7 +37,7 @@ fn main() -> u8 {
     }
   }
 
-  io.with_stdout(add => add(report.text(Summary(results.base)))) catch e {
+  io.with_stdout(add => add(Report(results).tables())) catch e {
     return report_error(output_lost, "the output is incomplete: {e}")
   }
 

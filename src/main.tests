@@ -90,3 +90,13 @@ test "a runaway after the change gives no profile either" with scenarios {
       == refusal(1, "no equilibrium with h2o x 10: {runaway}")
   })
 }
+
+const earth: [u8] = embed "../examples/earth.json"
+const earth_report: [u8] = embed "golden/earth.txt"
+
+test "the example is read from a file, and its response is printed" with scenarios {
+  with_tool(() => {
+    scenarios.write_file("earth.json", earth)
+    expect run_command("earth.json") == CommandResult { stdout: earth_report.utf8_lossy() }
+  })
+}

@@ -40,6 +40,17 @@ pub fn regions(mixed: [Bool]) -> List<Region> {
   found
 }
 
+// The edge that the region which rises from the surface reaches, if there's such a region.
+pub fn convection_top(mixed: [Bool]) -> Int? {
+  claim (result is none) == (mixed.is_empty() or not mixed[mixed.size - 1])
+  claim if result is some(top) {
+    is_whole(mixed, Region { top, bottom: mixed.size }) and (top == 0 or not mixed[top - 1])
+  }
+
+  top = (mixed.find_last_where(is_mixed => not is_mixed) else -1) + 1
+  if top < mixed.size { top } else { none }
+}
+
 spec fn is_whole(mixed: [Bool], region: Region) -> Bool {
   0 <= region.top <= region.bottom <= mixed.size
     and (region.bottom == mixed.size or not mixed[region.bottom])
@@ -49,6 +60,7 @@ spec fn is_whole(mixed: [Bool], region: Region) -> Bool {
 test "a region aloft, a radiative layer, and a region that reaches the surface" {
   mixed = [true, false, false, true]
   expect regions(mixed).map(region => (region.top, region.bottom)) == [(0, 1), (2, 2), (3, 4)]
+  expect convection_top(mixed) == some(3)
   expect List.filled_by(4, layer => label(mixed, layer))
     == [:convective, :convective, :radiative, :convective]
 }

@@ -1,20 +1,42 @@
 // Lays out a run's numbers for a person to read.
+import printf
 import unicode
+import ./experiment { Results }
+import ./response { Response }
 import ./summary { Edge, Layer, Summary }
 
-pub fn text(summary: Summary) -> Text {
-  [headline(summary), layer_table(summary.layers), edge_table(summary.edges)].join("\n")
+pub data Report { equilibrium: Summary, response: Response? }
+
+pub fn Report.new(results: Results) -> Report {
+  Report {
+    equilibrium: Summary(results.base),
+    response: results.changed.map(changed => Response(results.base, changed)),
+  }
 }
 
-fn headline(summary: Summary) -> Text {
-  facts([
+pub fn Report.tables(self) -> Text {
+  var sections: List<Text> = [
+    facts(headline(@equilibrium)),
+    layer_table(@equilibrium.layers),
+    edge_table(@equilibrium.edges),
+  ]
+
+  if @response is some(response) {
+    sections += [response_facts(response), warming_table(response)]
+  }
+
+  sections.join("\n")
+}
+
+fn headline(summary: Summary) -> List<List<Text>> {
+  [
     ["Equilibrium", "within {summary.tolerance_w_m2} W/m2 at every edge"],
     ["Incoming", "{fixed(summary.incoming_w_m2)} W/m2"],
     ["Outgoing", "{fixed(summary.outgoing_w_m2)} W/m2"],
     ["Surface", "{fixed(summary.surface_temperature_k)} K"],
     ["Top of convection", convection_top(summary)],
     ["Convecting regions", convecting_regions(summary)],
-  ])
+  ]
 }
 
 fn convection_top(summary: Summary) -> Text {
@@ -71,6 +93,40 @@ fn edge_table(edges: [Edge]) -> Text {
   "Energy flows at the edges, in W/m2\n" + numbers(rows)
 }
 
+fn response_facts(response: Response) -> Text {
+  var forcing = "{signed(response.forcing_at_top_w_m2)} W/m2 at the top"
+  if response.forcing_at_convection_top_w_m2 is some(lower) {
+    forcing += ", {signed(lower)} at the top of convection"
+  }
+
+  changes: List<List<Text>> = [
+    ["Forcing", forcing],
+    ["Surface warming", "{signed(response.surface_warming_k)} K"],
+  ]
+
+  "Response to {printf.replace_control_chars(response.absorber)} x {response.factor}\n"
+    + facts(changes + headline(response.equilibrium))
+}
+
+fn warming_table(response: Response) -> Text {
+  var rows: List<List<Text>> = [
+    ["layer", "pressure", "temperature", "label", "warming"],
+    ["", "hPa", "K", "", "K"],
+  ]
+
+  for index, layer in response.equilibrium.layers {
+    rows.push([
+      "{index + 1}",
+      pressure(layer.pressure_hpa),
+      fixed(layer.temperature_k),
+      "{layer.label.name}",
+      signed(response.layer_warming_k[index]),
+    ])
+  }
+
+  "Layers after the change\n" + numbers(rows)
+}
+
 fn facts(rows: [List<Text>]) -> Text { unicode.format_table(rows, []) }
 
 fn numbers(rows: [List<Text>]) -> Text {
@@ -79,6 +135,10 @@ fn numbers(rows: [List<Text>]) -> Text {
 
 // Rounding first keeps a tiny negative number from showing its sign.
 fn fixed(number: F64) -> Text { number.round_to(3).to_fixed(3) }
+
+fn signed(number: F64) -> Text {
+  if number.round_to(3) > 0.0 { "+" + fixed(number) } else { fixed(number) }
+}
 
 // Three places would make the layers of a high model top look alike.
 fn pressure(hpa: F64) -> Text {

@@ -54,13 +54,12 @@ pub fn Summary.new(found: Equilibrium) -> Summary {
   grid = found.column.grid
   top = found.flows[0].radiation
   regions = mixing.regions(found.state.mixed)
-  lowest = regions[regions.size - 1]
   Summary {
     surface_temperature_k: found.surface_k(),
     incoming_w_m2: top.solar_down + top.infrared_down,
     outgoing_w_m2: top.solar_up + top.infrared_up,
     tolerance_w_m2: found.column.tolerance_w_m2,
-    convection_top_hpa: if lowest.is_convecting() { grid.edges_hpa[lowest.top] } else { none },
+    convection_top_hpa: mixing.convection_top(found.state.mixed).map(edge => grid.edges_hpa[edge]),
     convecting_regions: regions
       .filter(region => region.is_convecting())
       .map(region => Span(grid, region)),

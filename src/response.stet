@@ -1,0 +1,47 @@
+// How the equilibrium responds to a changed absorber.
+import ./equilibrium { Equilibrium }
+import ./experiment { Changed }
+import ./mixing
+import ./radiation { Radiation, optics_of }
+import ./summary { Summary }
+
+pub data Response {
+  absorber: Text,
+  factor: F64,
+  // Forcing is the net downward radiation that the change adds before any temperature has moved.
+  forcing_at_top_w_m2: F64,
+  forcing_at_convection_top_w_m2: F64?,
+  surface_warming_k: F64,
+  layer_warming_k: List<F64>,
+  equilibrium: Summary,
+}
+
+pub fn Response.new(base: Equilibrium, changed: Changed) -> Response {
+  claim identical(result.surface_warming_k, changed.found.surface_k() - base.surface_k())
+  claim result.layer_warming_k.size == base.column.grid.layer_count()
+  claim every layer, warming_k in result.layer_warming_k {
+    identical(
+      warming_k,
+      changed.found.state.temperatures_k[layer] - base.state.temperatures_k[layer],
+    )
+  }
+
+  column = changed.found.column
+  forced = Radiation(column, optics_of(column, base.state.temperatures_k))
+  forcing = List.filled_by(forced.edges.size, edge => {
+    forced.edges[edge].net_down() - base.flows[edge].radiation.net_down()
+  })
+
+  Response {
+    absorber: changed.change.absorber,
+    factor: changed.change.factor,
+    forcing_at_top_w_m2: forcing[0],
+    forcing_at_convection_top_w_m2: mixing.convection_top(base.state.mixed)
+      .map(edge => forcing[edge]),
+    surface_warming_k: changed.found.surface_k() - base.surface_k(),
+    layer_warming_k: List.filled_by(base.column.grid.layer_count(), layer => {
+      changed.found.state.temperatures_k[layer] - base.state.temperatures_k[layer]
+    }),
+    equilibrium: Summary(changed.found),
+  }
+}
