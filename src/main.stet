@@ -10,6 +10,7 @@ import ./report { Report }
 // column of air.
 data Options {
   file: cli.File?,  // the column, in JSON (standard input if it's left out)
+  json: Bool,       // print JSON at full precision, in place of tables
 }
 
 Options is cli.Cli { file as "FILE" }
@@ -37,7 +38,9 @@ fn main() -> u8 {
     }
   }
 
-  io.with_stdout(add => add(Report(results).tables())) catch e {
+  report = Report(results)
+  output = if options.json { report.json() } else { report.tables() }
+  io.with_stdout(add => add(output)) catch e {
     return report_error(output_lost, "the output is incomplete: {e}")
   }
 

@@ -1,4 +1,5 @@
 // These tests run the real main on a simulated machine.
+import json
 import server/scenarios { CommandResult, run_command }
 
 fn with_tool(scene: fn()) { scenarios.run(main, autostart: false, scene) }
@@ -98,5 +99,15 @@ test "the example is read from a file, and its response is printed" with scenari
   with_tool(() => {
     scenarios.write_file("earth.json", earth)
     expect run_command("earth.json") == CommandResult { stdout: earth_report.utf8_lossy() }
+  })
+}
+
+test "--json gives every number in full" with scenarios {
+  with_tool(() => {
+    printed = run_command("--json", input: earth).stdout
+    expect json.decode_strict<Report>(printed) == Report(experiment.run(input.parse(earth)))
+
+    plain = run_command("--json", input: slab).stdout
+    expect plain.contains(`"response": null`) and plain.contains(`"label": "convective"`)
   })
 }

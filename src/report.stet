@@ -1,4 +1,5 @@
-// Lays out a run's numbers for a person to read.
+// Lays out a run's numbers as tables for a person, or as JSON for a program.
+import json { Json }
 import printf
 import unicode
 import ./experiment { Results }
@@ -7,12 +8,16 @@ import ./summary { Edge, Layer, Summary }
 
 pub data Report { equilibrium: Summary, response: Response? }
 
+pub Report is Json { writes_null = true }
+
 pub fn Report.new(results: Results) -> Report {
   Report {
     equilibrium: Summary(results.base),
     response: results.changed.map(changed => Response(results.base, changed)),
   }
 }
+
+pub fn Report.json(self) -> Text { json.pretty(json.encode(self)) + "\n" }
 
 pub fn Report.tables(self) -> Text {
   var sections: List<Text> = [

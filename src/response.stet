@@ -1,4 +1,5 @@
 // How the equilibrium responds to a changed absorber.
+import json { Json }
 import ./equilibrium { Equilibrium }
 import ./experiment { Changed }
 import ./mixing
@@ -15,6 +16,8 @@ pub data Response {
   layer_warming_k: List<F64>,
   equilibrium: Summary,
 }
+
+pub Response is Json { writes_null = true }
 
 pub fn Response.new(base: Equilibrium, changed: Changed) -> Response {
   claim identical(result.surface_warming_k, changed.found.surface_k() - base.surface_k())

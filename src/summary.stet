@@ -1,4 +1,5 @@
 // The numbers that a run reports, whatever the format.
+import json { Json }
 import ./air
 import ./equilibrium { Equilibrium }
 import ./grid { Grid }
@@ -15,6 +16,8 @@ pub data Summary {
   layers: List<Layer>,
   edges: List<Edge>,
 }
+
+pub Summary is Json { writes_null = true }
 
 pub data Span { top_hpa: F64, bottom_hpa: F64 }
 
