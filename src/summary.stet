@@ -79,15 +79,20 @@ fn Span.new(grid: Grid, region: Region) -> Span {
 
 fn Layer.new(found: Equilibrium, index: Int) -> Layer {
   budget = found.budgets[index]
-  k_day_per_w_m2 = seconds_per_day / (air.specific_heat * found.column.grid.mass_kg_m2(index))
+  mass = found.column.grid.mass_kg_m2(index)
   Layer {
     pressure_hpa: found.column.grid.pressure_hpa(index),
     temperature_k: found.state.temperatures_k[index],
     label: mixing.label(found.state.mixed, index),
     vapor_kg_kg: found.column.vapor_kg_kg(index, found.state.temperatures_k[index]),
-    solar_heating_k_day: budget.solar_absorbed * k_day_per_w_m2,
-    infrared_heating_k_day: (budget.infrared_absorbed - budget.emitted) * k_day_per_w_m2,
+    solar_heating_k_day: kelvin_per_day(budget.solar_absorbed, mass),
+    infrared_heating_k_day: kelvin_per_day(budget.infrared_absorbed - budget.emitted, mass),
   }
+}
+
+// The division comes first, since one over a tiny mass could overflow.
+fn kelvin_per_day(heating_w_m2: F64, mass_kg_m2: F64) -> F64 {
+  heating_w_m2 / mass_kg_m2 * seconds_per_day / air.specific_heat
 }
 
 fn Edge.new(found: Equilibrium, index: Int) -> Edge {

@@ -38,3 +38,8 @@ test "with two regions, the top is that of the lower one" {
   expect summary.convecting_regions
     == [Span { top_hpa: 0.0, bottom_hpa: 400.0 }, Span { top_hpa: 600.0, bottom_hpa: 1000.0 }]
 }
+
+test "a layer with almost no mass has a finite heating rate" {
+  layer = summarize(Input { ..gray(1, 1e20), pressure_edges_hpa: [0.0, 1e-318] }).layers[0]
+  expect layer.solar_heating_k_day == 0.0 and layer.infrared_heating_k_day.is_finite()
+}
