@@ -1,5 +1,6 @@
 import ./equilibrium { NoEquilibrium }
 import ./input { Input, SolarBand, TemperatureRange }
+import ./planck
 import ./samples { absorbing, gray, humid }
 
 type Verdict = in_range | feedback | other_cause
@@ -40,4 +41,44 @@ test "a runaway is blamed on feedback even if dry air would overheat in the sun"
   given.absorbers_kg_kg["haze"] = :uniform(0.001)
   given.solar_bands = [SolarBand { share: 0.1, absorption: absorbing("haze", 0.01) }]
   expect verdict(given) == :feedback
+}
+
+test "a runaway starts just where outgoing infrared stops rising with temperature" {
+  // One convecting layer's temperature follows from the surface's, so the peak can be scanned for.
+  given = humid(1, 1.0, 0.05)
+  column = Column(given)
+  var peak_k = 240.0
+  while outgoing(column, peak_k + 0.01) > outgoing(column, peak_k) and peak_k < 373.0 {
+    peak_k += 0.01
+  }
+
+  expect peak_k < 373.0
+
+  // Just below the limit there's also an unstable balance, a little above the peak's temperature.
+  limit = outgoing(column, peak_k) / 0.75
+  range = TemperatureRange { high: peak_k }
+  at_limit = Input { ..given, temperature_range_k: range }
+  expect verdict(Input { ..at_limit, sunlight_w_m2: limit - 0.001 }) == :in_range
+  expect verdict(Input { ..at_limit, sunlight_w_m2: limit + 0.001 }) == :feedback
+}
+
+fn outgoing(column: Column, surface_k: F64) -> F64 {
+  layer_k = surface_k * 0.5.pow(287.04 * 0.0065 / 9.80665)
+  passed = (-1.66 * 0.05 * column.vapor_kg_kg(0, layer_k) * 1e5 / 9.80665).exp()
+  passed * planck.total_emission(surface_k) + (1.0 - passed) * planck.total_emission(layer_k)
+}
+
+test "feedback can be to blame for a column that's too cold" {
+  // The vapor of a warm start would keep the layer near 255 K, but it dries out as it cools.
+  column =
+    Column(Input { ..humid(1, 0.1, 0.5), temperature_range_k: TemperatureRange { low: 233.0 } })
+  warm = State { temperatures_k: [280.0, 300.0], mixed: [false] }
+  too_cold = Excess { level: 0, is_too_hot: false }
+  expect equilibrium.solve(column, warm) fails NoEquilibrium.out_of_range(Excess {
+    is_too_hot: false,
+    ..,
+  })
+
+  expect is_to_blame(column, warm, too_cold)
+  expect not is_to_blame(column, search.cold_start(column), too_cold)
 }

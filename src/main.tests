@@ -111,3 +111,30 @@ test "--json gives every number in full" with scenarios {
     expect plain.contains(`"response": null`) and plain.contains(`"label": "convective"`)
   })
 }
+
+// Vapor high up shades the air below, which cools and then lets the air above dry out again.
+const restless = """
+  \{
+    "pressure_edges_hpa": [0.01, 0.14, 0.5, 2, 6, 80, 300, 1000],
+    "sunlight_w_m2": 180,
+    "cos_zenith": 0.3,
+    "surface_albedo": 0.4,
+    "humidity": \{"relative": 0.55},
+    "absorbers_kg_kg": \{"a": 4e-4, "b": 2e-8},
+    "infrared_bands": [
+      \{"to_cm": 650, "absorption": \{"h2o": \{"m2_kg": 4000}}},
+      \{"from_cm": 650, "absorption": \{"b": \{"m2_kg": 700}}}
+    ],
+    "solar_bands": [
+      \{"share": 0.244, "absorption": \{"h2o": \{"m2_kg": 90}}},
+      \{"share": 0.05, "absorption": \{"a": \{"m2_kg": 400, "pressure_exponent": 1}}}
+    ]
+  }
+  """
+
+test "a column that keeps oscillating isn't called an equilibrium" with scenarios {
+  with_tool(() => {
+    expect run_command("", input: restless)
+      == refusal(1, "no equilibrium: the search ended before the temperatures settled")
+  })
+}

@@ -1,5 +1,6 @@
+import ./equilibrium
 import ./input { Input }
-import ./samples { gray, humid }
+import ./samples { band, gray, humid, solar_band }
 
 // The temperature of a black body that emits the gray samples' 240 W/m².
 const effective_k = 255.0644
@@ -72,4 +73,29 @@ test "holding vapor at the amounts that the feedback reached gives the same temp
   given.humidity = none
   given.absorbers_kg_kg["h2o"] = :by_layer(List.filled_by(5, i => column.vapor_kg_kg(i, moist[i])))
   for level, kelvin in settled(given).temperatures_k { expect kelvin.is_near(moist[level], 1e-6) }
+}
+
+type Decade = Int where -6 <= it <= 3
+type Thickness = Int where 1 <= it <= 300
+type Layers = List<(Thickness, Decade)> where 1 <= it.size <= 12
+
+test "with no feedback, uneven columns end in an equilibrium or out of range" (
+  layers: Layers,
+  window: Decade,
+  solar: Decade,
+  slope: Thickness,
+) {
+  var given = gray(1, 1.0), amounts = List<input.Fraction>()
+  given.pressure_edges_hpa = [0.0]
+  for index, (thickness, amount) in layers {
+    given.pressure_edges_hpa.push(given.pressure_edges_hpa[index] + F64(thickness))
+    amounts.push(1e-4 * 10.0.powi(amount))
+  }
+
+  given.absorbers_kg_kg["gas"] = :by_layer(amounts)
+  given.infrared_bands = [band(0.0, 800.0, 5.0), band(800.0, 1200.0, 10.0.powi(window))]
+  given.solar_bands = [solar_band(0.5, 10.0.powi(solar))]
+  given.convection = each(:dry, :moist, :lapse_rate_k_km(F64(slope) / 20.0))
+  column = Column(given)
+  _ = equilibrium.solve(column, cold_start(column)) catch e { expect e is :out_of_range(_) }
 }
