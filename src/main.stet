@@ -26,6 +26,10 @@ fn report_error(exit_code: u8, message: Str) -> u8 {
 }
 
 fn main() -> u8 {
+  // No profile is printed unless every column reached equilibrium.
+  claim before io.with_stdout(_) { experiment.run returned _ }
+  claim never uses Stdout except [io.with_stdout, cli.read, cli.report]  // cli prints the help.
+
   options = cli.read<Options>(program) catch e { return cli.report(e) }
   source = io.reader_or_stdin(options.file?.path()).read_all() catch e {
     return report_error(bad_input, "{e}")
