@@ -64,28 +64,20 @@ test "a column with no equilibrium exits with 1, says why and prints nothing" wi
   })
 }
 
-const steamy = """
-  \{
-    "pressure_edges_hpa": [0, 50, 100, 200, 400, 600, 800, 1000],
-    "sunlight_w_m2": 300,
-    "surface_albedo": 0.25,
-    "humidity": \{"relative": 1},
-    "infrared_bands": [\{"absorption": \{"h2o": \{"m2_kg": 0.1}}}]
-  }
-  """
+const steamy: [u8] = embed "../examples/runaway.json"
 
 const runaway = "moisture feedback drives temperatures out of range: the surface rises above 373 K"
 
 test "a runaway says so, and gives no profile" with scenarios {
   with_tool(() => {
-    expect run_command("", input: steamy).exit_code == 0
-    expect run_edited(steamy, "300", "500") == refusal(1, "no equilibrium: {runaway}")
+    expect run_edited(steamy.utf8_lossy(), "500", "300").exit_code == 0
+    expect run_command("", input: steamy) == refusal(1, "no equilibrium: {runaway}")
   })
 }
 
 test "a runaway after the change gives no profile either" with scenarios {
   with_tool(() => {
-    drier = steamy.replace("300", "380").replace(`"relative": 1}`, `"relative": 0.1}`)
+    drier = steamy.utf8_lossy().replace("500", "380").replace(`"relative": 1}`, `"relative": 0.1}`)
     expect run_command("", input: drier).exit_code == 0
     expect run_edited(drier, "0.25,", `0.25, "change": {"absorber": "h2o", "factor": 10},`)
       == refusal(1, "no equilibrium with h2o x 10: {runaway}")

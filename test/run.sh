@@ -23,3 +23,35 @@ expect_text err 'no such file or folder'
 
 expect_exit 0 "$PROGRAM" --help
 expect_text out usage
+
+project=$(dirname "$0")/..
+expect_exit 0 "$PROGRAM" "$project/examples/earth.json"
+diff "$project/src/golden/earth.txt" out
+
+expect_exit 1 "$PROGRAM" "$project/examples/runaway.json"
+expect_text err 'moisture feedback drives temperatures out of range'
+[ ! -s out ] || { echo "a runaway printed a profile"; exit 1; }
+
+# Writes a gray column of 250 equal layers, whose diffuse optical depth is 2, with this convection.
+gray_column() {
+  cat <<END
+{
+  "pressure_edges_hpa": [$(seq -s, 0 4 1000)],
+  "sunlight_w_m2": 320,
+  "surface_albedo": 0.25,
+  "absorbers_kg_kg": {"gas": 0.001},
+  "infrared_bands": [{"absorption": {"gas": {"m2_kg": 0.11815241}}}],
+  "convection": $1
+}
+END
+}
+
+# In the exact solution the surface emits twice the 240 W/m2 that it absorbs, which takes 303.324 K.
+gray_column '"off"' > fine.json
+expect_exit 0 "$PROGRAM" fine.json
+expect_text out 'Surface             303.324 K'
+
+gray_column '"moist"' > fine.json
+expect_exit 0 "$PROGRAM" fine.json
+expect_text out 'to 1000.000 hPa'
+[ "$(grep -cE '^ *[0-9]+ .* (radiative|convective) ' out)" = 250 ] || { echo "a layer has no label"; exit 1; }
