@@ -20,3 +20,18 @@
 5. No layer is left unstable, and convection never carries heat downward.
 6. The response is the difference between two equilibria that both meet these rules, and that
    differ only in the absorber that I changed.
+
+## Other rules
+- If a column has several equilibria, it gets the one that it reaches by warming from 100 K. The
+  changed column goes on from the first equilibrium.
+- The range judges the final temperatures, and doesn't affect them. A search that goes below 20 K or
+  above 2000 K stops there, and counts as out of range.
+- Moisture feedback is blamed if the column stays inside that end of the range with its vapor held
+  fixed: at the amounts that it started with or, if it's too hot, those of air at 180, 200, 220 or
+  240 K.
+- A column that keeps oscillating, as it can when vapor absorbs much sunlight, gets no profile. The
+  run says that the temperatures didn't settle.
+- A convecting region ends at the edges of its layers, so the top of convection is always one of the
+  given pressures.
+- Changing `h2o` scales the relative humidity and its minimum, if `humidity` is given. A change that
+  takes any amount over 1, or leaves a layer with no infrared absorption, is bad input.

@@ -1,4 +1,93 @@
 # column-equilibrium
 
 Solves for the temperatures at which sunlight, infrared radiation and convection balance in a single
-column of air.
+column of air. It's a small reference case for checking a large model's physics.
+
+Build it with `stet build`, which writes tmp/main. Then:
+
+    tmp/main examples/earth.json           # tables
+    tmp/main --json < examples/earth.json  # the same numbers at full precision
+    tmp/main examples/runaway.json         # no equilibrium: says why, and exits with 1
+
+It prints each layer's temperature, label, vapor and heating rates, the energy flows at each edge,
+the top of convection, and the response to a changed absorber. Here's part of the first example,
+whose bands are illustrative and not fitted to spectra:
+
+    Equilibrium         within 0.001 W/m2 at every edge
+    Incoming            340.000 W/m2
+    Outgoing            340.000 W/m2
+    Surface             286.291 K
+    Top of convection   200.000 hPa
+    ...
+    Response to co2 x 2
+    Forcing             +2.991 W/m2 at the top, +4.761 at the top of convection
+    Surface warming     +2.316 K
+
+It exits with 0 for an equilibrium, 1 if there's none, 2 for bad input and 3 if output was lost.
+A column of 137 layers takes about 0.2 s, one of 500 about 5 s, and one of 1,000 about a minute.
+
+## Input
+
+The input is JSON, and an unknown field is an error. Layers count from the top down. A *profile* is
+a list with a number from 0 to 1 for each layer, or one such number for them all.
+
+| Field | Meaning | Default |
+|-|-|-|
+| `pressure_edges_hpa` | The edges of the layers, strictly rising from the top to the surface | required |
+| `sunlight_w_m2` | Sunlight on a horizontal surface at the top | required |
+| `cos_zenith` | The slant of the sun's beam. It doesn't scale the sunlight | 0.5 |
+| `surface_albedo` | The share of sunlight that the surface reflects | required |
+| `humidity` | `{"relative": profile, "minimum_kg_kg": 0}`. It sets the absorber `h2o`, which then follows the temperature. For fixed vapor with no feedback, put `h2o` in `absorbers_kg_kg` instead | none |
+| `absorbers_kg_kg` | `{"name": profile}`, in mass fractions | none |
+| `infrared_bands` | A list of `{"from_cm": 0, "to_cm": 600, "absorption": …}`, in rising order of wavenumber (cm⁻¹). `from_cm` defaults to 0 and `to_cm` to infinity. Gaps are clear. Every layer has to absorb some infrared | required |
+| `solar_bands` | A list of `{"share": 0.25, "absorption": …}`. The rest of the sunlight isn't absorbed by the air | none |
+| `convection` | The slope that rising air sets: `{"lapse_rate_k_km": 6.5}`, `"dry"` or `"moist"`. `"off"` gives pure radiative balance | 6.5 K/km |
+| `change` | `{"absorber": "co2", "factor": 2}` solves again with that absorber scaled | none |
+| `tolerance_w_m2` | How closely energy has to balance at each edge | 0.001 |
+| `temperature_range_k` | `{"low": 100, "high": 373}`, each from 50 to 1000 | as shown |
+
+An `absorption` is `{"name": {"m2_kg": 0.1, "pressure_exponent": 0}}`, for each absorber that acts in
+the band. The exponent may be left out.
+
+## The model
+
+- **Layers** are isothermal, at the mean p of their edges' pressures. An absorber of mass fraction q
+  adds an optical depth of `m2_kg` × (p / 1000 hPa)^`pressure_exponent` × q × Δp / g. Nothing scatters.
+- **Infrared** goes in two streams. A layer passes exp(−1.66 τ), and emits the rest of Planck's law
+  for the band. The surface is black, and has a temperature of its own.
+- **Sunlight** fades by exp(−τ / `cos_zenith`) going down, and by exp(−1.66 τ) once it's reflected.
+- **Vapor** has pressure e = relative humidity × 6.112 hPa × exp(L / Rv × (1 / 273.15 K − 1 / T)), up
+  to p. Then q = ε e / (p − (1 − ε) e), where ε = Rd / Rv, or the minimum if that's more.
+- **Convection** mixes a layer with the layer or surface below if it would be colder than air lifted
+  from there. A lapse rate Γ means T ∝ p^(Rd Γ / g), and `"moist"` is the saturated pseudoadiabat. A
+  mixed region keeps to that slope and balances as a whole, and only carries heat upward.
+- **Forcing** is instantaneous: the change in net downward radiation at the first equilibrium's
+  temperatures. There's no stratospheric adjustment.
+- **Constants:** g = 9.80665 m/s², Rd = 287.04, Rv = 461.5 and cp = 1004 J/kg/K, L = 2.501e6 J/kg and
+  σ = 5.670374419e-8 W/m²/K⁴.
+
+## How far to trust it
+
+**Proved,** for every input:
+- A list of pressures passes its check just when it has two or more, starts at 0 or above and rises
+  strictly. No column is solved on any other.
+- Nothing but help is printed on standard output unless the column, and the changed one if you asked
+  for it, passed the checks below, with your pressures, tolerance and range.
+- The results have one entry for each layer, with one label, which is convective just when the layer
+  is mixed with a neighbor.
+- A change alters nothing in the input but the absorber that it names. Each reported warming is the
+  second equilibrium's temperature less the first's.
+
+**Checked on every run,** and it's proved that no result can skip the check:
+- Energy going down and coming up agree within the tolerance, at the top and at every edge.
+- Every temperature is in range.
+- No layer is unstable, and mixed layers are on the slope of rising air. Convection carries heat only
+  upward, and only where there's mixing.
+
+**Only tested:**
+- The physics that those checks use (fluxes, vapor and slopes), the scaling of the absorber and the
+  forcing. They're compared with exact gray solutions and with an independent time-marching model.
+  The moist adiabat is only compared with a chart value and its dry limit.
+- That the search finds an equilibrium when there is one, and whether moisture feedback is to blame
+  when temperatures leave the range.
+- Reading the JSON, and turning the results into the printed tables, regions and JSON.
