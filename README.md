@@ -85,9 +85,10 @@ the band. The exponent may be left out.
   upward, and only where there's mixing.
 
 **Only tested:**
-- The physics that those checks use (fluxes, vapor and slopes), the scaling of the absorber and the
-  forcing. They're compared with exact gray solutions and with an independent time-marching model.
-  The moist adiabat is only compared with a chart value and its dry limit.
+- The physics that those checks use (fluxes, vapor and slopes), building the second column from the
+  scaled absorber, and the forcing. They're compared with exact gray solutions and with an
+  independent time-marching model. The moist adiabat is only compared with a chart value and its
+  dry limit.
 - That the search finds an equilibrium when there is one, and whether moisture feedback is to blame
   when temperatures leave the range.
 - Reading the JSON, and turning the results into the printed tables, regions and JSON.

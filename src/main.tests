@@ -30,12 +30,26 @@ test "a column is read from standard input, and its equilibrium is printed" with
   })
 }
 
+test "a column with no convection says so" with scenarios {
+  with_tool(() => {
+    printed = run_edited(slab, "320,", `320, "convection": "off",`).stdout
+    expect printed.contains("Top of convection   none rises from the surface\n")
+    expect printed.contains("Convecting regions  none\n")
+  })
+}
+
 test "input that can't be used exits with 2" with scenarios {
   with_tool(() => {
     expect run_command("x") == refusal(2, `"x": no such file or folder`)
     expect run_edited(slab, "500", "200") == refusal(
       2,
       "pressure_edges_hpa: must rise strictly from the top down, but item [2] doesn't",
+    )
+    expect run_edited(slab, "[0, ", "[-1, ")
+      == refusal(2, "pressure_edges_hpa: can't start below 0")
+    expect run_edited(slab, ", 200, 500, 1000", "") == refusal(
+      2,
+      "pressure_edges_hpa: needs at least two pressures, the top and the bottom of a layer",
     )
     expect run_edited(slab, "0.25", "1.25") == refusal(2, "surface_albedo: must be from 0 to 1")
     expect run_edited(slab, "320", "-1") == refusal(2, "sunlight_w_m2: can't be negative")
@@ -56,6 +70,9 @@ test "a column with no equilibrium exits with 1, says why and prints nothing" wi
     expect run_edited(slab, "320", "3200")
       == refusal(1, "no equilibrium: temperatures go out of range: the surface rises above 373 K")
     expect run_edited(slab, "320", "1")
+      == refusal(1, "no equilibrium: temperatures go out of range: layer 1 falls below 100 K")
+
+    expect run_edited(slab, "320", "0")
       == refusal(1, "no equilibrium: temperatures go out of range: layer 1 falls below 100 K")
 
     strict = run_edited(slab, "320,", `320, "tolerance_w_m2": 1e-300,`)
