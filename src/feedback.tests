@@ -43,6 +43,45 @@ test "a runaway is blamed on feedback even if dry air would overheat in the sun"
   expect verdict(given) == :feedback
 }
 
+// One saturated layer under a haze. It needs enough vapor to shed the sunlight that the haze
+// absorbs, but so little that the surface stays cool.
+fn hazy_verdict(
+  sunlight_w_m2: input.NonNegative,
+  vapor_m2_kg: input.NonNegative,
+  haze_m2_kg: input.NonNegative,
+) -> Verdict {
+  var given = Input { ..humid(1, 1.0, vapor_m2_kg), sunlight_w_m2 }
+  given.absorbers_kg_kg["haze"] = :uniform(0.001)
+  given.solar_bands = [SolarBand { share: 0.1, absorption: absorbing("haze", haze_m2_kg) }]
+  verdict(given)
+}
+
+// Each of these stays in range only with the vapor of air within 10 K of one temperature.
+test hazy_verdict {
+  960.0, 80.0, 0.7  => :feedback  // 180 K
+  1340.0, 2.0, 0.2  => :feedback  // 200 K
+  1240.0, 0.2, 0.2  => :feedback  // 220 K
+  1320.0, 0.02, 0.9 => :feedback  // 240 K
+}
+
+test "a runaway under a low sun is blamed on feedback, though vapor of 220 K doesn't stop it" {
+  given = input.parse("""
+    \{
+      "pressure_edges_hpa": [0, 114, 213, 326, 406, 481, 535, 689, 999, 1000],
+      "sunlight_w_m2": 311,
+      "surface_albedo": 0.28,
+      "cos_zenith": 0.12,
+      "absorbers_kg_kg": \{"co2": 0.000732},
+      "convection": "off",
+      "humidity": \{"relative": 0.68, "minimum_kg_kg": 3e-6},
+      "infrared_bands": [\{"absorption": \{"co2": \{"m2_kg": 0.793}, "h2o": \{"m2_kg": 0.0404}}}],
+      "solar_bands": [\{"share": 0.25, "absorption": \{"h2o": \{"m2_kg": 0.0233}}}]
+    }
+    """)
+
+  expect verdict(given) == :feedback
+}
+
 test "a runaway starts just where outgoing infrared stops rising with temperature" {
   // One convecting layer's temperature follows from the surface's, so the peak can be scanned for.
   given = humid(1, 1.0, 0.05)
