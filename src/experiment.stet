@@ -20,6 +20,15 @@ pub fn run(given: Input) -> Results {
   claim if succeeds { (result.changed is none) == (given.change is none) }
   claim if succeeds and result.changed is some(changed) { is_held_to(changed.found, given) }
 
+  // The first is found from a cold start, and the second from the first.
+  claim if succeeds {
+    is_found_from(result.base, search.cold_start(result.base.column))
+  }
+
+  claim if succeeds and result.changed is some(changed) {
+    is_found_from(changed.found, result.base.state)
+  }
+
   column = Column(given)
   wanted = given.change else return Results { base: solve_base(column), changed: none }
 
@@ -38,6 +47,10 @@ spec fn is_held_to(found: Equilibrium, given: Input) -> Bool {
   identical(found.column.grid.edges_hpa, given.pressure_edges_hpa)
     and identical(found.column.tolerance_w_m2, given.tolerance_w_m2)
     and identical(found.column.range, given.temperature_range_k)
+}
+
+spec fn is_found_from(found: Equilibrium, start: State) -> Bool {
+  search.search(found.column, start) is :settled(state) and identical(state, found.state)
 }
 
 fn solve_base(column: Column) -> Equilibrium {

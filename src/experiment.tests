@@ -1,5 +1,5 @@
 import ./input { Invalid }
-import ./samples { gray }
+import ./samples { gray, humid }
 
 fn scaled(given: Input, absorber: Str, factor: input.NonNegative) -> Input {
   Input { ..given, change: Change { absorber, factor } }
@@ -19,5 +19,40 @@ test "a change ends where a run with the changed amount does" {
 test "a change that leaves a layer clear is a mistake in the input" {
   expect run(scaled(gray(2, 1.0), "gas", 0.0)) fails Invalid {
     message: "after the change: infrared_bands: layer 1 absorbs no infrared, so it has no radiative temperature",
+  }
+}
+
+// With half its co2, this column has one equilibrium near 306 K and another near 343 K.
+const two_branches = """
+  \{
+    "pressure_edges_hpa": [0.1, 527, 781, 924, 1013.25],
+    "sunlight_w_m2": 309,
+    "surface_albedo": 0.08,
+    "cos_zenith": 0.36,
+    "absorbers_kg_kg": \{"co2": 0.000164},
+    "humidity": \{"relative": [0.49, 0.68, 0.28, 0.49], "minimum_kg_kg": 3e-6},
+    "infrared_bands": [
+      \{"absorption": \{"co2": \{"m2_kg": 0.465, "pressure_exponent": 0.5}, "h2o": \{"m2_kg": 0.109}}}
+    ],
+    "solar_bands": [\{"share": 0.25, "absorption": \{"h2o": \{"m2_kg": 0.00186}}}]
+  }
+  """
+
+test "a changed column keeps to the first equilibrium's branch, and a new one starts cold" {
+  given = input.parse(two_branches)
+  results = run(scaled(given, "co2", 0.5))
+  changed = results.changed else panic("a change was asked for")
+  expect (changed.found.surface_k() - results.base.surface_k()).is_near(-0.193, 1e-3)
+
+  from_cold = run(change.apply(given, changed.change)).base
+  expect (from_cold.surface_k() - results.base.surface_k()).is_near(-37.503, 1e-3)
+}
+
+test "feedback after a change is judged against the vapor of the first equilibrium" {
+  // A quarter of the first equilibrium's vapor would keep the layer above 233 K. The vapor of a
+  // cold start wouldn't.
+  given = Input { ..humid(1, 0.8, 0.5), temperature_range_k: input.TemperatureRange { low: 233.0 } }
+  expect run(scaled(given, "h2o", 0.25)) fails Unsolved {
+    message: "no equilibrium with h2o x 0.25: moisture feedback drives temperatures out of range: layer 1 falls below 233 K",
   }
 }
