@@ -3,7 +3,7 @@
 import ./column { Column }
 import ./input { TemperatureRange }
 import ./lapse
-import ./radiation { Budget, Flux, Radiation, optics_of }
+import ./radiation { Budget, Flux, radiation_at }
 import ./search { State }
 
 pub type Equilibrium {
@@ -17,6 +17,14 @@ pub type Equilibrium {
   claim @flows.size == @column.grid.edges_hpa.size
   claim every flow in @flows { is_balanced(flow, @column.tolerance_w_m2) }
 
+  // The radiation that balances is that of these temperatures.
+  claim radiation_at(@column, @state.temperatures_k).edges.size == @flows.size
+  claim every edge, flow in @flows {
+    identical(flow.radiation, radiation_at(@column, @state.temperatures_k).edges[edge])
+  }
+
+  claim identical(@budgets, radiation_at(@column, @state.temperatures_k).levels)
+
   // Every temperature is in range.
   claim @state.temperatures_k.size == @column.grid.edges_hpa.size
   claim every kelvin in @state.temperatures_k { @column.range.low <= kelvin <= @column.range.high }
@@ -28,7 +36,12 @@ pub type Equilibrium {
     if edge == 0 or not @state.mixed[edge - 1] { @flows[edge].convective_up == 0.0 }
   }
 
-  claim follows_rising_air(@column, @state)
+  // No layer is colder than air that's lifted to it, and one that's mixed is just as warm.
+  claim every layer in 0..@state.mixed.size {
+    kelvin = @state.temperatures_k[layer]
+    lifted_k = lapse.lifted_k(@column, layer, @state.temperatures_k[layer + 1])
+    kelvin >= lifted_k and (kelvin == lifted_k or not @state.mixed[layer])
+  }
 
 // The energy that crosses an edge, in W/m².
 pub data Flow { radiation: Flux, convective_up: F64 }
@@ -71,7 +84,7 @@ fn check(column: Column, state: State) -> Equilibrium {
 
   if not follows_rising_air(column, state) { panic("the search left a layer off its slope") }
 
-  radiation = Radiation(column, optics_of(column, state.temperatures_k))
+  radiation = radiation_at(column, state.temperatures_k)
   flows = List.filled_by(column.grid.level_count(), edge => {
     // Rising air carries up whatever radiation brings down. It can't do the reverse, which is left
     // to show as an imbalance.

@@ -68,6 +68,11 @@ pub fn optics_of(column: Column, temperatures: [F64]) -> List<Optics> {
   List.filled_by(temperatures.size, level => Optics(column, level, temperatures[level]))
 }
 
+// The radiation in a column whose levels have these temperatures.
+pub fn radiation_at(column: Column, temperatures: [F64]) -> Radiation {
+  Radiation(column, optics_of(column, temperatures))
+}
+
 pub fn Radiation.new(column: Column, optics: [Optics]) -> Radiation {
   require optics.size == column.grid.level_count()
 

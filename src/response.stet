@@ -3,7 +3,7 @@ import json { Json }
 import ./equilibrium { Equilibrium }
 import ./experiment { Changed }
 import ./mixing
-import ./radiation { Radiation, optics_of }
+import ./radiation { radiation_at }
 import ./summary { Summary }
 
 pub data Response {
@@ -29,8 +29,7 @@ pub fn Response.new(base: Equilibrium, changed: Changed) -> Response {
     )
   }
 
-  column = changed.found.column
-  forced = Radiation(column, optics_of(column, base.state.temperatures_k))
+  forced = radiation_at(changed.found.column, base.state.temperatures_k)
   forcing = List.filled_by(forced.edges.size, edge => {
     forced.edges[edge].net_down() - base.flows[edge].radiation.net_down()
   })
