@@ -62,3 +62,32 @@ test "the check notices an unstable layer, and a mixed one that's off its slope"
   expect not follows_rising_air(column, State { temperatures_k: [246.0, 300.0], mixed: [false] })
   expect not follows_rising_air(column, State { temperatures_k: [247.0, 300.0], mixed: [true] })
 }
+
+test "a temperature right at an end of the range is inside it" {
+  state = solve_cold(gray(1, 1.0)).state
+  low = state.temperatures_k[0]
+  high = state.temperatures_k[1]
+  expect solve_within(low, high) succeeds
+  expect solve_within(low.nextafter(high), high) fails NoEquilibrium.out_of_range(Excess {
+    level: 0,
+    is_too_hot: false,
+  })
+
+  expect solve_within(low, high.nextafter(low)) fails NoEquilibrium.out_of_range(Excess {
+    level: 1,
+    is_too_hot: true,
+  })
+}
+
+fn solve_within(low: input.RangeEnd, high: input.RangeEnd) -> Equilibrium {
+  solve_cold(Input { ..gray(1, 1.0), temperature_range_k: TemperatureRange { low, high } })
+}
+
+type Kelvin = Int where 1 <= it <= 2100
+
+test "the level that's named is out of range, on the side that's named" (levels: [Kelvin; 3]) {
+  temperatures_k = levels.map(kelvin => F64(kelvin))
+  if levels.all(kelvin => 100 <= kelvin <= 373) { return }
+  named = excess(TemperatureRange {}, State { temperatures_k, mixed: [false, false] })
+  expect if named.is_too_hot { levels[named.level] > 373 } else { levels[named.level] < 100 }
+}

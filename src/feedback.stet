@@ -8,6 +8,9 @@ const mild_k = [180.0, 200.0, 220.0, 240.0]
 // The feedback is to blame if the column doesn't leave the range on that side when its vapor is
 // held at the amounts that it started with.
 pub fn is_to_blame(column: Column, start: State, excess: Excess) -> Bool {
+  // A column that has no moisture feedback is never told that it has.
+  claim if result { column.vapor is :relative(_) }
+
   if column.vapor is :fixed(_) { return false }
   if avoids(column.with_vapor_held(start.temperatures_k), start, excess) { return true }
 

@@ -4,6 +4,7 @@
 //
 // The search only proposes. equilibrium.stet decides whether the result may be called one.
 import ./column { Column }
+import ./input
 import ./lapse
 import ./step { LinearBudget, Step }
 
@@ -33,6 +34,11 @@ pub fn cold_start(column: Column) -> State {
 }
 
 pub fn search(column: Column, start: State) -> Outcome {
+  // It only escapes with a temperature that no input's range could hold.
+  claim if result is :escaped(state) {
+    any kelvin in state.temperatures_k { input.RangeEnd.of(kelvin) is none }
+  }
+
   var state = start, budget = LinearBudget(column, start.temperatures_k), damping = 1.0
   for _ in 0..max_attempts {
     if budget.step(damping, state.mixed) is some(step) and is_small(step.warming_k, state) {
