@@ -1,5 +1,6 @@
 // How the equilibrium responds to a changed absorber.
 import json { Json }
+import ./column { Column }
 import ./equilibrium { Equilibrium }
 import ./experiment { Changed }
 import ./mixing
@@ -29,6 +30,17 @@ pub fn Response.new(base: Equilibrium, changed: Changed) -> Response {
     )
   }
 
+  // The top of convection here is the first equilibrium's, since nothing has moved yet.
+  claim identical(result.forcing_at_top_w_m2, forcing_at(base, changed.found.column, 0))
+  claim match mixing.convection_top(base.state.mixed) {
+    none => result.forcing_at_convection_top_w_m2 is none
+    some(edge) => result.forcing_at_convection_top_w_m2 is some(forcing)
+      and identical(forcing, forcing_at(base, changed.found.column, edge))
+  }
+
+  claim result.absorber == changed.change.absorber and result.factor == changed.change.factor
+  claim identical(result.equilibrium, Summary(changed.found))
+
   forced = radiation_at(changed.found.column, base.state.temperatures_k)
   forcing = List.filled_by(forced.edges.size, edge => {
     forced.edges[edge].net_down() - base.flows[edge].radiation.net_down()
@@ -46,4 +58,10 @@ pub fn Response.new(base: Equilibrium, changed: Changed) -> Response {
     }),
     equilibrium: Summary(changed.found),
   }
+}
+
+// The net downward radiation that the changed column adds, at the first equilibrium's temperatures.
+spec fn forcing_at(base: Equilibrium, changed: Column, edge: Int) -> F64 {
+  radiation_at(changed, base.state.temperatures_k).edges[edge].net_down()
+    - radiation_at(base.column, base.state.temperatures_k).edges[edge].net_down()
 }

@@ -1,5 +1,5 @@
 import ./input { Change, Input }
-import ./samples { gray, humid }
+import ./samples { absorbing, gray, humid }
 
 fn respond(given: Input, absorber: Str, factor: input.NonNegative) -> Response {
   results = experiment.run(Input { ..given, change: Change { absorber, factor } })
@@ -35,4 +35,21 @@ test "moisture feedback amplifies the response" {
   without = respond(given, "gas", 1.1)
   expect with_feedback.forcing_at_top_w_m2.is_near(without.forcing_at_top_w_m2, 1e-6)
   expect with_feedback.surface_warming_k > 1.1 * without.surface_warming_k > 0.0
+}
+
+test "the forcing is taken at the first equilibrium's top of convection, though the top moves" {
+  given = Input {
+    pressure_edges_hpa: [0.0, 979.0, 1000.0],
+    sunlight_w_m2: 446.0,
+    surface_albedo: 0.38,
+    absorbers_kg_kg: Map.of_pairs([("co2", :uniform(0.00152))]),
+    infrared_bands: [input.InfraredBand { to_cm: none, absorption: absorbing("co2", 0.0113) }],
+    convection: :moist,
+  }
+
+  response = respond(given, "co2", 0.5)
+  expect Summary(experiment.run(given).base).convection_top_hpa == some(0.0)
+  expect response.equilibrium.convection_top_hpa == some(979.0)
+  expect response.forcing_at_top_w_m2.is_near(-17.873, 1e-3)
+  expect response.forcing_at_convection_top_w_m2 == some(response.forcing_at_top_w_m2)
 }
