@@ -20,6 +20,23 @@ pub fn apply(given: Input, change: Change) -> Input {
     }
   }
 
+  // That absorber is multiplied by the factor, in every layer.
+  spec is_humidity = change.absorber == vapor_name and given.humidity is not none
+  claim if succeeds and is_humidity {
+    given.humidity is some(before)
+      and result.humidity is some(after)
+      and is_scaled(before.relative, after.relative, change.factor)
+      and after.minimum_kg_kg == before.minimum_kg_kg * change.factor
+      and identical(result.absorbers_kg_kg, given.absorbers_kg_kg)
+  }
+
+  claim if succeeds and not is_humidity {
+    given.absorbers_kg_kg.get(change.absorber) is some(before)
+      and result.absorbers_kg_kg.get(change.absorber) is some(after)
+      and is_scaled(before, after, change.factor)
+      and identical(result.humidity, given.humidity)
+  }
+
   var changed = given
   if change.absorber == vapor_name and given.humidity is some(humidity) {
     changed.humidity = Humidity {
@@ -33,6 +50,15 @@ pub fn apply(given: Input, change: Change) -> Input {
   }
 
   changed
+}
+
+spec fn is_scaled(before: Profile, after: Profile, factor: F64) -> Bool {
+  match before {
+    :uniform(value) => after is :uniform(scaled) and scaled == value * factor
+    :by_layer(values) => after is :by_layer(scaled)
+      and scaled.size == values.size
+      and every layer, value in values { scaled[layer] == value * factor }
+  }
 }
 
 fn scale_profile(profile: Profile, factor: F64) -> Profile {
