@@ -1,7 +1,7 @@
 // A column that's ready to solve: an input whose parts agree, with its absorbers turned into
 // optical depths.
 import ./grid { Grid }
-import ./input { Absorption, Convection, Input, TemperatureRange, invalid, vapor_name }
+import ./input { Absorption, Convection, Input, TemperatureRange, invalid, is_listed, vapor_name }
 import ./vapor { Relative, Vapor }
 
 pub type Column {
@@ -27,34 +27,24 @@ pub data Depth { dry: F64 = 0.0, per_vapor: F64 = 0.0 }
 
 pub fn Depth.total(self, vapor_kg_kg: F64) -> F64 { @dry + @per_vapor * vapor_kg_kg }
 
-// Each absorber's mass fraction in each layer, by its name. Vapor's is 1, to give depths per kg/kg.
-type Amounts = Map<Text, List<F64>>
-
 const reference_pressure_hpa = 1000.0
 
 // Shares that are meant to add up to 1 may round to slightly more.
 const share_rounding = 1e-12
 
 pub fn Column.new(given: Input) -> Column {
-  claim if succeeds { identical(result.grid.edges_hpa, given.pressure_edges_hpa) }
-  claim if succeeds { identical(result.tolerance_w_m2, given.tolerance_w_m2) }
-  claim if succeeds { identical(result.range, given.temperature_range_k) }
+  claim if succeeds { has_settings_of(result, given) }
+  claim if succeeds { has_vapor_of(result, given) }
 
   grid = Grid(given.pressure_edges_hpa) catch e { fail invalid("pressure_edges_hpa", "{e}") }
-  var amounts = Amounts()
-  for name, profile in given.absorbers_kg_kg {
-    amounts[name] = profile.values(grid.layer_count(), "absorbers_kg_kg.{name}")
-  }
 
-  water = vapor_of(given.humidity, amounts.get(vapor_name), grid)
-  if given.humidity is not none or amounts.has(vapor_name) {
-    amounts[vapor_name] = List.filled(grid.layer_count(), 1.0)
-  }
+  // An absorber has to fit the layers even if no band uses it.
+  for name, _ in given.absorbers_kg_kg { _ = fixed_amounts(given, name, grid) }
 
   column = Column {
-    vapor: water,
-    infrared_bands: infrared_spectrum(given.infrared_bands, grid, amounts),
-    solar_bands: solar_spectrum(given.solar_bands, grid, amounts),
+    vapor: vapor_of(given.humidity, fixed_amounts(given, vapor_name, grid), grid),
+    infrared_bands: infrared_spectrum(given, grid),
+    solar_bands: solar_spectrum(given, grid),
     grid,
     sunlight_w_m2: given.sunlight_w_m2,
     cos_zenith: given.cos_zenith,
@@ -76,6 +66,29 @@ pub fn Column.new(given: Input) -> Column {
   column
 }
 
+// The column has the input's pressures, sunlight, surface, convection and limits.
+pub spec fn has_settings_of(column: Column, given: Input) -> Bool {
+  identical(column.grid.edges_hpa, given.pressure_edges_hpa)
+    and identical(column.sunlight_w_m2, given.sunlight_w_m2)
+    and identical(column.cos_zenith, given.cos_zenith)
+    and identical(column.surface_albedo, given.surface_albedo)
+    and identical(column.convection, given.convection)
+    and identical(column.tolerance_w_m2, given.tolerance_w_m2)
+    and identical(column.range, given.temperature_range_k)
+}
+
+// Vapor follows the input's humidity. With none, it's the fixed amount, and with neither it's 0.
+pub spec fn has_vapor_of(column: Column, given: Input) -> Bool {
+  layer_count = column.grid.edges_hpa.size - 1
+  match given.humidity {
+    some(humidity) => column.vapor is :relative(relative)
+      and is_listed(humidity.relative, relative.humidities, layer_count)
+      and identical(relative.minimum_kg_kg, humidity.minimum_kg_kg)
+    none => column.vapor is :fixed(amounts)
+      and is_listed(given.absorbers_kg_kg.get(vapor_name) else :uniform(0.0), amounts, layer_count)
+  }
+}
+
 fn Column.absorbs_infrared(self, layer: Int) -> Bool {
   vapor_kg_kg = if @vapor.is_present(layer) { 1.0 } else { 0.0 }
   @infrared_bands.any(band => band.depths[layer].total(vapor_kg_kg) > 0.0)
@@ -91,6 +104,21 @@ pub fn Column.with_vapor_held(self, temperatures: [F64]) -> Column {
   Column { ..self, vapor: :fixed(amounts) }
 }
 
+// An absorber's mass fraction in each layer, if `absorbers_kg_kg` gives it.
+fn fixed_amounts(given: Input, name: Str, grid: Grid) -> List<F64>? {
+  profile = try given.absorbers_kg_kg.get(name)
+  profile.values(grid.layer_count(), "absorbers_kg_kg.{name}")
+}
+
+// The amounts that optical depths are worked out from. Vapor's are 1, to give depths per kg/kg.
+fn amounts_of(given: Input, name: Str, grid: Grid) -> List<F64>? {
+  if name == vapor_name and (given.humidity is not none or given.absorbers_kg_kg.has(name)) {
+    return List.filled(grid.layer_count(), 1.0)
+  }
+
+  fixed_amounts(given, name, grid)
+}
+
 fn vapor_of(humidity: input.Humidity?, fixed: List<F64>?, grid: Grid) -> Vapor {
   given = humidity else return :fixed(fixed else List.filled(grid.layer_count(), 0.0))
   if fixed is not none {
@@ -103,13 +131,9 @@ fn vapor_of(humidity: input.Humidity?, fixed: List<F64>?, grid: Grid) -> Vapor {
   })
 }
 
-fn infrared_spectrum(
-  given: [input.InfraredBand],
-  grid: Grid,
-  amounts: Amounts,
-) -> List<InfraredBand> {
+fn infrared_spectrum(given: Input, grid: Grid) -> List<InfraredBand> {
   var bands = List<InfraredBand>(), covered_cm = 0.0
-  for index, band in given {
+  for index, band in given.infrared_bands {
     field = "infrared_bands[{index}]"
     end_cm = band.to_cm else F64.infinity()
     if band.from_cm < covered_cm { fail invalid(field, "starts before the last band ends") }
@@ -118,7 +142,7 @@ fn infrared_spectrum(
       bands.push(InfraredBand { from_cm: covered_cm, to_cm: band.from_cm, depths: clear(grid) })
     }
 
-    depths = optical_depths(band.absorption, grid, amounts, field)
+    depths = optical_depths(band.absorption, given, grid, field)
     bands.push(InfraredBand { from_cm: band.from_cm, to_cm: band.to_cm, depths })
     covered_cm = end_cm
   }
@@ -130,10 +154,10 @@ fn infrared_spectrum(
   bands
 }
 
-fn solar_spectrum(given: [input.SolarBand], grid: Grid, amounts: Amounts) -> List<SolarBand> {
+fn solar_spectrum(given: Input, grid: Grid) -> List<SolarBand> {
   var bands = List<SolarBand>(), share_left = 1.0
-  for index, band in given {
-    depths = optical_depths(band.absorption, grid, amounts, "solar_bands[{index}]")
+  for index, band in given.solar_bands {
+    depths = optical_depths(band.absorption, given, grid, "solar_bands[{index}]")
     bands.push(SolarBand { share: band.share, depths })
     share_left -= band.share
   }
@@ -150,13 +174,13 @@ fn clear(grid: Grid) -> List<Depth> { List.filled(grid.layer_count(), Depth {}) 
 
 fn optical_depths(
   absorption: Map<Text, Absorption>,
+  given: Input,
   grid: Grid,
-  amounts: Amounts,
   field: Str,
 ) -> List<Depth> {
   var depths = clear(grid)
   for name, strength in absorption {
-    amount = amounts.get(name) else fail invalid(field, "no amount is given for {name}")
+    amount = amounts_of(given, name, grid) else fail invalid(field, "no amount is given for {name}")
     for layer in 0..depths.size {
       broadening =
         (grid.pressure_hpa(layer) / reference_pressure_hpa).pow(strength.pressure_exponent)

@@ -57,6 +57,12 @@ test "an absorber has to be known, fit the layers, and reach each one" {
   expect refusal(given) == "infrared_bands[0]: no amount is given for gsa"
 }
 
+test "an absorber that no band uses still has to fit the layers" {
+  var given = gray(2, 1.0)
+  given.absorbers_kg_kg["spare"] = :by_layer([0.1, 0.2, 0.3])
+  expect refusal(given) == "absorbers_kg_kg.spare: has 3 values for 2 layers"
+}
+
 test "vapor comes from the humidity or from a fixed amount, but not from both" {
   var given = humid(2, 0.5, 0.1)
   expect Column(given).vapor_kg_kg(0, 280.0) > Column(given).vapor_kg_kg(0, 270.0)

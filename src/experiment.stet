@@ -1,6 +1,6 @@
 // A whole run: the equilibrium of the column as it's given, and then with the changed absorber.
 import ./change
-import ./column { Column }
+import ./column { Column, has_settings_of, has_vapor_of }
 import ./equilibrium { Equilibrium }
 import ./explain { explain }
 import ./input { Change, Input, invalid }
@@ -13,12 +13,20 @@ pub data Changed { change: Change, found: Equilibrium }
 pub data Unsolved { message: Text }
 
 pub fn run(given: Input) -> Results {
-  // The first equilibrium is on the given pressures, and is held to the given limits.
-  claim if succeeds { is_held_to(result.base, given) }
+  // The first equilibrium is that of the given column.
+  claim if succeeds { is_column_of(result.base.column, given) }
 
-  // There's a second just when a change was asked for, and the same goes for that.
+  // There's a second just when a change was asked for, and it's that of the changed input.
   claim if succeeds { (result.changed is none) == (given.change is none) }
-  claim if succeeds and result.changed is some(changed) { is_held_to(changed.found, given) }
+  claim if succeeds and result.changed is some(changed) {
+    identical(given.change, some(changed.change))
+      and is_column_of(changed.found.column, change.apply(given, changed.change))
+  }
+
+  // So the two have the same sunlight, surface, convection and limits.
+  claim if succeeds and result.changed is some(changed) {
+    has_settings_of(changed.found.column, given)
+  }
 
   // The first is found from a cold start, and the second from the first.
   claim if succeeds {
@@ -43,10 +51,8 @@ pub fn run(given: Input) -> Results {
   Results { base, changed: Changed { change: wanted, found } }
 }
 
-spec fn is_held_to(found: Equilibrium, given: Input) -> Bool {
-  identical(found.column.grid.edges_hpa, given.pressure_edges_hpa)
-    and identical(found.column.tolerance_w_m2, given.tolerance_w_m2)
-    and identical(found.column.range, given.temperature_range_k)
+spec fn is_column_of(column: Column, given: Input) -> Bool {
+  has_settings_of(column, given) and has_vapor_of(column, given)
 }
 
 spec fn is_found_from(found: Equilibrium, start: State) -> Bool {

@@ -73,6 +73,8 @@ pub fn parse(source: [u8]) -> Input {
 
 // Returns a value for each layer. `field` names the profile in a failure.
 pub fn Profile.values(self, layer_count: Int, field: Str) -> List<F64> {
+  claim if succeeds { is_listed(self, result, layer_count) }
+
   match self {
     :uniform(value) => List.filled(layer_count, value)
     :by_layer(values) => {
@@ -86,5 +88,18 @@ pub fn Profile.values(self, layer_count: Int, field: Str) -> List<F64> {
 
       values.map(value => F64(value))
     }
+  }
+}
+
+// `values` has the profile's value for each layer.
+pub spec fn is_listed(profile: Profile, values: [F64], layer_count: Int) -> Bool {
+  values.size == layer_count
+    and every layer, value in values { identical(value, value_at(profile, layer)) }
+}
+
+pub spec fn value_at(profile: Profile, layer: Int) -> F64 {
+  match profile {
+    :uniform(value) => value
+    :by_layer(values) => values.get(layer) else F64.nan()
   }
 }
