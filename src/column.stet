@@ -1,7 +1,9 @@
 // A column that's ready to solve: an input whose parts agree, with its absorbers turned into
 // optical depths.
 import ./grid { Grid }
-import ./input { Absorption, Convection, Input, TemperatureRange, invalid, is_listed, vapor_name }
+import ./input {
+  Absorption, Convection, Input, TemperatureRange, invalid, is_listed, value_at, vapor_name,
+}
 import ./vapor { Relative, Vapor }
 
 pub type Column {
@@ -35,6 +37,8 @@ const share_rounding = 1e-12
 pub fn Column.new(given: Input) -> Column {
   claim if succeeds { has_settings_of(result, given) }
   claim if succeeds { has_vapor_of(result, given) }
+  claim if succeeds { has_infrared_of(result.infrared_bands, given, result.grid) }
+  claim if succeeds { has_solar_of(result.solar_bands, given, result.grid) }
 
   grid = Grid(given.pressure_edges_hpa) catch e { fail invalid("pressure_edges_hpa", "{e}") }
 
@@ -89,6 +93,93 @@ pub spec fn has_vapor_of(column: Column, given: Input) -> Bool {
   }
 }
 
+// The bands run from 0 to infinity with no gap or overlap. Each of the input's is among them, and
+// the rest are clear.
+pub spec fn has_infrared_of(bands: [InfraredBand], given: Input, grid: Grid) -> Bool {
+  covers_up_to(bands, F64.infinity())
+    and every wanted in given.infrared_bands {
+      any band in bands { is_band_of(band, wanted, given, grid) }
+    }
+    and every band in bands {
+      is_clear(band.depths, grid)
+        or any wanted in given.infrared_bands { is_band_of(band, wanted, given, grid) }
+    }
+}
+
+spec fn covers_up_to(bands: [InfraredBand], end_cm: F64) -> Bool {
+  start_of(bands, bands.size) == end_cm and every index, band in bands {
+    band.from_cm == start_of(bands, index) and band.from_cm < (band.to_cm else F64.infinity())
+  }
+}
+
+spec fn start_of(bands: [InfraredBand], index: Int) -> F64 {
+  previous = bands.get(index - 1) else return 0.0
+  previous.to_cm else F64.infinity()
+}
+
+spec fn is_band_of(
+  band: InfraredBand,
+  wanted: input.InfraredBand,
+  given: Input,
+  grid: Grid,
+) -> Bool {
+  identical(band.from_cm, wanted.from_cm)
+    and identical(band.to_cm, wanted.to_cm)
+    and are_depths_of(band.depths, wanted.absorption.entry_list(), given, grid)
+}
+
+// The input's bands come first, and then a clear one if they leave any sunlight.
+pub spec fn has_solar_of(bands: [SolarBand], given: Input, grid: Grid) -> Bool {
+  count = given.solar_bands.size
+  rest = share_left_by(given.solar_bands)
+  bands.size == (if rest > 0.0 { count + 1 } else { count })
+    and every index, wanted in given.solar_bands {
+      identical(bands[index].share, wanted.share)
+        and are_depths_of(bands[index].depths, wanted.absorption.entry_list(), given, grid)
+    }
+    and if rest > 0.0 {
+      bands[count].share == rest and is_clear(bands[count].depths, grid)
+    }
+}
+
+spec fn share_left_by(bands: [input.SolarBand]) -> F64 {
+  last = bands.last() else return 1.0
+  share_left_by(bands[..bands.size - 1]) - last.share
+}
+
+spec fn is_clear(depths: [Depth], grid: Grid) -> Bool {
+  depths.size == grid.layer_count() and every depth in depths { identical(depth, Depth {}) }
+}
+
+spec fn are_depths_of(
+  depths: [Depth],
+  absorbers: [MapEntry<Text, Absorption>],
+  given: Input,
+  grid: Grid,
+) -> Bool {
+  depths.size == grid.layer_count()
+    and every layer, depth in depths { identical(depth, depth_of(absorbers, given, grid, layer)) }
+}
+
+// README.md's formula for a layer's optical depth, added up over a band's absorbers.
+spec fn depth_of(
+  absorbers: [MapEntry<Text, Absorption>],
+  given: Input,
+  grid: Grid,
+  layer: Int,
+) -> Depth {
+  if not (0 <= layer < grid.layer_count()) { return Depth {} }
+  last = absorbers.last() else return Depth {}
+  others = depth_of(absorbers[..absorbers.size - 1], given, grid, layer)
+  m2_kg = last.value.m2_kg * (grid.pressure_hpa(layer) / 1000.0).pow(last.value.pressure_exponent)
+  if last.key == vapor_name {
+    return Depth { ..others, per_vapor: others.per_vapor + m2_kg * 1.0 * grid.mass_kg_m2(layer) }
+  }
+
+  amount = value_at(given.absorbers_kg_kg.get(last.key) else :uniform(0.0), layer)
+  Depth { ..others, dry: others.dry + m2_kg * amount * grid.mass_kg_m2(layer) }
+}
+
 fn Column.absorbs_infrared(self, layer: Int) -> Bool {
   vapor_kg_kg = if @vapor.is_present(layer) { 1.0 } else { 0.0 }
   @infrared_bands.any(band => band.depths[layer].total(vapor_kg_kg) > 0.0)
@@ -132,12 +223,24 @@ fn vapor_of(humidity: input.Humidity?, fixed: List<F64>?, grid: Grid) -> Vapor {
 }
 
 fn infrared_spectrum(given: Input, grid: Grid) -> List<InfraredBand> {
+  claim if succeeds { has_infrared_of(result, given, grid) }
+
   var bands = List<InfraredBand>(), covered_cm = 0.0
   for index, band in given.infrared_bands {
+    invariant covers_up_to(bands, covered_cm) and covered_cm >= 0.0
+    invariant every wanted in given.infrared_bands[..index] {
+      any built in bands { is_band_of(built, wanted, given, grid) }
+    }
+
+    invariant every built in bands {
+      is_clear(built.depths, grid)
+        or any wanted in given.infrared_bands { is_band_of(built, wanted, given, grid) }
+    }
+
     field = "infrared_bands[{index}]"
     end_cm = band.to_cm else F64.infinity()
     if band.from_cm < covered_cm { fail invalid(field, "starts before the last band ends") }
-    if end_cm <= band.from_cm { fail invalid(field, "to_cm must be above from_cm") }
+    if not (band.from_cm < end_cm) { fail invalid(field, "to_cm must be above from_cm") }
     if band.from_cm > covered_cm {
       bands.push(InfraredBand { from_cm: covered_cm, to_cm: band.from_cm, depths: clear(grid) })
     }
@@ -155,8 +258,22 @@ fn infrared_spectrum(given: Input, grid: Grid) -> List<InfraredBand> {
 }
 
 fn solar_spectrum(given: Input, grid: Grid) -> List<SolarBand> {
+  claim if succeeds { has_solar_of(result, given, grid) }
+
   var bands = List<SolarBand>(), share_left = 1.0
   for index, band in given.solar_bands {
+    invariant bands.size == index
+      and identical(share_left, share_left_by(given.solar_bands[..index]))
+    invariant every i in 0..index {
+      identical(bands[i].share, given.solar_bands[i].share)
+        and are_depths_of(
+          bands[i].depths,
+          given.solar_bands[i].absorption.entry_list(),
+          given,
+          grid,
+        )
+    }
+
     depths = optical_depths(band.absorption, given, grid, "solar_bands[{index}]")
     bands.push(SolarBand { share: band.share, depths })
     share_left -= band.share
@@ -178,10 +295,27 @@ fn optical_depths(
   grid: Grid,
   field: Str,
 ) -> List<Depth> {
+  claim if succeeds { are_depths_of(result, absorption.entry_list(), given, grid) }
+
   var depths = clear(grid)
+  spec absorbers = absorption.entry_list()
+  spec var done = 0
   for name, strength in absorption {
+    invariant 0 <= done <= absorbers.size and identical(_rest.entry_list(), absorbers[done..])
+    invariant are_depths_of(depths, absorbers[..done], given, grid)
+
     amount = amounts_of(given, name, grid) else fail invalid(field, "no amount is given for {name}")
+    spec done += 1
     for layer in 0..depths.size {
+      invariant depths.size == grid.layer_count()
+      invariant every i in 0..layer {
+        identical(depths[i], depth_of(absorbers[..done], given, grid, i))
+      }
+
+      invariant every i in layer..depths.size {
+        identical(depths[i], depth_of(absorbers[..done - 1], given, grid, i))
+      }
+
       broadening =
         (grid.pressure_hpa(layer) / reference_pressure_hpa).pow(strength.pressure_exponent)
       edit depth = if name == vapor_name { depths[layer].per_vapor } else { depths[layer].dry }

@@ -38,6 +38,8 @@ test "bands can't overlap, be empty or share out more than all sunlight" {
     == "infrared_bands[1]: starts before the last band ends"
   expect refusal(Input { ..base, infrared_bands: [band(9.0, 9.0, 1.0)] })
     == "infrared_bands[0]: to_cm must be above from_cm"
+  expect refusal(Input { ..base, infrared_bands: [band(9.0, F64.nan(), 1.0)] })
+    == "infrared_bands[0]: to_cm must be above from_cm"
   expect refusal(Input { ..base, solar_bands: List.filled(2, solar_band(0.6, 1.0)) })
     == "solar_bands: the shares add up to over 1"
   expect refusal(Input { ..base, solar_bands: List.filled(20, solar_band(0.05, 1.0)) })

@@ -1,6 +1,6 @@
 // A whole run: the equilibrium of the column as it's given, and then with the changed absorber.
 import ./change
-import ./column { Column, has_settings_of, has_vapor_of }
+import ./column { Column, has_infrared_of, has_settings_of, has_solar_of, has_vapor_of }
 import ./equilibrium { Equilibrium }
 import ./explain { explain }
 import ./input { Change, Input, invalid }
@@ -52,7 +52,10 @@ pub fn run(given: Input) -> Results {
 }
 
 spec fn is_column_of(column: Column, given: Input) -> Bool {
-  has_settings_of(column, given) and has_vapor_of(column, given)
+  has_settings_of(column, given)
+    and has_vapor_of(column, given)
+    and has_infrared_of(column.infrared_bands, given, column.grid)
+    and has_solar_of(column.solar_bands, given, column.grid)
 }
 
 spec fn is_found_from(found: Equilibrium, start: State) -> Bool {
