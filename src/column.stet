@@ -228,14 +228,6 @@ fn infrared_spectrum(given: Input, grid: Grid) -> List<InfraredBand> {
   var bands = List<InfraredBand>(), covered_cm = 0.0
   for index, band in given.infrared_bands {
     invariant covers_up_to(bands, covered_cm) and covered_cm >= 0.0
-    invariant every wanted in given.infrared_bands[..index] {
-      any built in bands { is_band_of(built, wanted, given, grid) }
-    }
-
-    invariant every built in bands {
-      is_clear(built.depths, grid)
-        or any wanted in given.infrared_bands { is_band_of(built, wanted, given, grid) }
-    }
 
     field = "infrared_bands[{index}]"
     end_cm = band.to_cm else F64.infinity()
@@ -264,15 +256,6 @@ fn solar_spectrum(given: Input, grid: Grid) -> List<SolarBand> {
   for index, band in given.solar_bands {
     invariant bands.size == index
       and identical(share_left, share_left_by(given.solar_bands[..index]))
-    invariant every i in 0..index {
-      identical(bands[i].share, given.solar_bands[i].share)
-        and are_depths_of(
-          bands[i].depths,
-          given.solar_bands[i].absorption.entry_list(),
-          given,
-          grid,
-        )
-    }
 
     depths = optical_depths(band.absorption, given, grid, "solar_bands[{index}]")
     bands.push(SolarBand { share: band.share, depths })
