@@ -30,6 +30,17 @@ fn main() -> u8 {
   claim before io.with_stdout(_) { experiment.run returned _ }
   claim never uses Stdout except [io.with_stdout, cli.read, cli.report]  // cli prints the help.
 
+  // The column that's solved is the one that was read, and what's printed is its report.
+  claim before experiment.run(given) { last input.parse returned read and identical(read, given) }
+  claim if result == 0 {
+    every experiment.run(_) returned results {
+      io.printed() == Report(results).json().bytes or io.printed() == Report(results).tables().bytes
+    }
+  }
+
+  // A script can tell from the exit code that there was no equilibrium.
+  claim (result == 1) == (experiment.run failed experiment.Unsolved)
+
   options = cli.read<Options>(program) catch e { return cli.report(e) }
   source = io.reader_or_stdin(options.file?.path()).read_all() catch e {
     return report_error(bad_input, "{e}")

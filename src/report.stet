@@ -11,6 +11,12 @@ pub data Report { equilibrium: Summary, response: Response? }
 pub Report is Json { writes_null = true }
 
 pub fn Report.new(results: Results) -> Report {
+  claim identical(result.equilibrium, Summary(results.base))
+  claim match results.changed {
+    none => result.response is none
+    some(changed) => identical(result.response, some(Response(results.base, changed)))
+  }
+
   Report {
     equilibrium: Summary(results.base),
     response: results.changed.map(changed => Response(results.base, changed)),

@@ -1,7 +1,7 @@
 // The numbers that a run reports, whatever the format.
 import json { Json }
 import ./air
-import ./equilibrium { Equilibrium }
+import ./equilibrium { Equilibrium, Flow }
 import ./grid { Grid }
 import ./mixing { Label, Region }
 
@@ -46,12 +46,35 @@ pub fn Summary.new(found: Equilibrium) -> Summary {
   // The totals that are reported agree within the tolerance, and not just the ones that were
   // checked.
   claim (result.incoming_w_m2 - result.outgoing_w_m2).abs() <= found.column.tolerance_w_m2
+  claim identical(
+    result.incoming_w_m2,
+    found.flows[0].radiation.solar_down + found.flows[0].radiation.infrared_down,
+  )
 
   // Every layer is reported once, with its own temperature and label.
   claim result.layers.size == found.column.grid.edges_hpa.size - 1
   claim every index, layer in result.layers {
     layer.temperature_k == found.state.temperatures_k[index]
       and layer.label == mixing.label(found.state.mixed, index)
+  }
+
+  claim result.surface_temperature_k
+    == found.state.temperatures_k[found.state.temperatures_k.size - 1]
+  claim result.tolerance_w_m2 == found.column.tolerance_w_m2
+
+  // So is every edge, with the flows that were checked.
+  claim result.edges.size == found.flows.size
+  claim every index, edge in result.edges {
+    edge.pressure_hpa == found.column.grid.edges_hpa[index] and shows(edge, found.flows[index])
+  }
+
+  // A reader who adds up an edge's flows finds them in balance, with no heat convected downward.
+  claim every edge in result.edges { adds_up(edge, result.tolerance_w_m2) }
+
+  // The top of convection is the upper edge of the region that rises from the surface.
+  claim match mixing.convection_top(found.state.mixed) {
+    none => result.convection_top_hpa is none
+    some(edge) => result.convection_top_hpa == some(found.column.grid.edges_hpa[edge])
   }
 
   grid = found.column.grid
@@ -69,6 +92,22 @@ pub fn Summary.new(found: Equilibrium) -> Summary {
     layers: List.filled_by(grid.layer_count(), index => Layer(found, index)),
     edges: List.filled_by(grid.level_count(), index => Edge(found, index)),
   }
+}
+
+spec fn shows(edge: Edge, flow: Flow) -> Bool {
+  identical(edge.solar_down_w_m2, flow.radiation.solar_down)
+    and identical(edge.solar_up_w_m2, flow.radiation.solar_up)
+    and identical(edge.infrared_down_w_m2, flow.radiation.infrared_down)
+    and identical(edge.infrared_up_w_m2, flow.radiation.infrared_up)
+    and identical(edge.convective_up_w_m2, flow.convective_up)
+}
+
+spec fn adds_up(edge: Edge, tolerance: F64) -> Bool {
+  down = edge.solar_down_w_m2 + edge.infrared_down_w_m2
+  up = edge.solar_up_w_m2 + edge.infrared_up_w_m2
+  identical(edge.net_down_w_m2, down - up - edge.convective_up_w_m2)
+    and edge.net_down_w_m2.abs() <= tolerance
+    and edge.convective_up_w_m2 >= 0.0
 }
 
 fn Span.new(grid: Grid, region: Region) -> Span {

@@ -28,6 +28,14 @@ project=$(dirname "$0")/..
 expect_exit 0 "$PROGRAM" "$project/examples/earth.json"
 diff "$project/src/golden/earth.txt" out
 
+expect_exit 2 "$PROGRAM" --jsno "$project/examples/earth.json"
+[ ! -s out ] || { echo "a wrong option printed a profile"; exit 1; }
+
+if [ -w /dev/full ]; then
+  expect_exit 3 sh -c '"$0" "$1" > /dev/full' "$PROGRAM" "$project/examples/earth.json"
+  expect_text err 'the output is incomplete'
+fi
+
 expect_exit 1 "$PROGRAM" "$project/examples/runaway.json"
 expect_text err 'moisture feedback drives temperatures out of range'
 [ ! -s out ] || { echo "a runaway printed a profile"; exit 1; }
