@@ -19,6 +19,16 @@ test "the 20 °C pseudoadiabat is at about -8.5 °C at 500 hPa, as on a skew-T c
   expect lift(:moist, 1000.0, 500.0, 293.15).is_near(264.65, 0.5)
 }
 
+// These come from the AMS Glossary's pseudoadiabatic lapse rate, in 40,000 midpoint steps of
+// 28-digit decimal arithmetic.
+test "the moist adiabat is within a microkelvin of a much finer integration" {
+  expect lift(:moist, 1000.0, 990.0, 300.0).is_near(299.6781618, 1e-6)
+  expect lift(:moist, 1000.0, 500.0, 293.15).is_near(264.7280944, 1e-6)
+  expect lift(:moist, 1000.0, 600.0, 340.0).is_near(328.2931986, 1e-6)
+  expect lift(:moist, 300.0, 160.0, 250.0).is_near(213.1367383, 1e-6)
+  expect lift(:moist, 50.0, 25.0, 220.0).is_near(181.7868401, 1e-6)
+}
+
 test "cold air has too little vapor to leave the dry adiabat" {
   expect lift(:moist, 1000.0, 500.0, 150.0).is_near(lift(:dry, 1000.0, 500.0, 150.0), 1e-4)
 }
