@@ -7,38 +7,81 @@ import ./report { Report }
 import ./summary { Summary }
 
 type Tenths = Int where 0 <= it <= 10
+type Thickness = Int where 10 <= it <= 30  // compared with the other layers'
+type Layers = List<Layer> where 1 <= it.size <= 6
+type Slope = lapse(Tenths) | moist | dry | off
+
+table Absorber | factor: F64 {
+  gas          | 1.5
+  haze         | 2.0
+  h2o          | 0.5
+}
+
+data Layer { thickness: Thickness, humidity: Tenths, gas: Tenths, haze: Tenths }
 
 data Case {
   sun: Tenths,
   albedo: Tenths,
-  humidity: Tenths,
-  lapse: Tenths,
-  gas: [Tenths; 4],
-  haze: [Tenths; 4],
+  zenith: Tenths,
+  top: Tenths,
+  surface: Tenths,
+  layers: Layers,
+  slope: Slope,
+  changed: Absorber,
 }
 
-const edges_hpa = [20.0, 200.0, 450.0, 750.0, 1000.0]
-const layers = 4
+// A case in physical units. Its amounts are in kg/kg, apart from the relative humidities.
+data Model {
+  edges_hpa: List<F64>,
+  sunlight: F64,
+  albedo: F64,
+  cos_zenith: F64,
+  humidities: List<F64>,
+  least_vapor: F64,
+  gas: List<F64>,
+  haze: List<F64>,
+  convection: input.Convection,
+}
+
 const cut_cm = 700.0
 
-fn Case.sunlight(self) -> F64 { 200.0 + 10.0 * F64(@sun) }
-fn Case.surface_albedo(self) -> F64 { 0.05 * F64(@albedo) }
-fn Case.relative_humidity(self) -> F64 { 0.1 * F64(@humidity) }
-fn Case.lapse_k_km(self) -> F64 { 2.0 + F64(@lapse) }
-fn Case.gas_kg_kg(self, layer: Int) -> F64 { 1e-4 * F64(2 + @gas[layer]) }
-fn Case.haze_kg_kg(self, layer: Int) -> F64 { 1e-5 * F64(@haze[layer]) }
+// With `is_changed`, the case's changed absorber is scaled.
+fn Model.new(case: Case, is_changed: Bool) -> Model {
+  factors = Absorber.all.map(a => if is_changed and a == case.changed { a.factor } else { 1.0 })
+  [gas, haze, h2o] = factors else panic("there are three absorbers")
+  top_hpa = 2.0 * F64(case.top)
+  depth_hpa = 1000.0 - 20.0 * F64(case.surface) - top_hpa
+  whole = case.layers.sum(layer => F64(layer.thickness))
+  Model {
+    edges_hpa: List.filled_by(case.layers.size + 1, edge => {
+      top_hpa + depth_hpa * case.layers[..edge].sum(layer => F64(layer.thickness)) / whole
+    }),
+    sunlight: 200.0 + 10.0 * F64(case.sun),
+    albedo: 0.05 * F64(case.albedo),
+    cos_zenith: 0.4 + 0.05 * F64(case.zenith),
+    humidities: case.layers.map(layer => h2o * 0.1 * F64(layer.humidity)),
+    least_vapor: h2o * 1e-5,
+    gas: case.layers.map(layer => gas * 1e-4 * F64(2 + layer.gas)),
+    haze: case.layers.map(layer => haze * 1e-5 * F64(layer.haze)),
+    convection: match case.slope {
+      :lapse(tenths) => :lapse_rate_k_km(2.0 + F64(tenths))
+      :moist => :moist
+      :dry => :dry
+      :off => :off
+    },
+  }
+}
 
-fn Case.input(self) -> Input {
+fn by_layer(values: [F64]) -> input.Profile { :by_layer(values.map(v => input.Fraction(v))) }
+
+fn Model.input(self, changed: Absorber) -> Input {
   Input {
-    pressure_edges_hpa: edges_hpa,
-    sunlight_w_m2: @sunlight(),
-    cos_zenith: 0.4,
-    surface_albedo: @surface_albedo(),
-    humidity: Humidity { relative: :uniform(@relative_humidity()), minimum_kg_kg: 1e-5 },
-    absorbers_kg_kg: Map.of_pairs([
-      ("gas", :by_layer(List.filled_by(layers, i => input.Fraction(@gas_kg_kg(i))))),
-      ("haze", :by_layer(List.filled_by(layers, i => input.Fraction(@haze_kg_kg(i))))),
-    ]),
+    pressure_edges_hpa: @edges_hpa,
+    sunlight_w_m2: @sunlight,
+    cos_zenith: @cos_zenith,
+    surface_albedo: @albedo,
+    humidity: Humidity { relative: by_layer(@humidities), minimum_kg_kg: @least_vapor },
+    absorbers_kg_kg: Map.of_pairs([("gas", by_layer(@gas)), ("haze", by_layer(@haze))]),
     infrared_bands: [
       InfraredBand {
         to_cm: cut_cm,
@@ -59,16 +102,30 @@ fn Case.input(self) -> Input {
         ]),
       },
     ],
-    convection: :lapse_rate_k_km(@lapse_k_km()),
-    change: Change { absorber: "gas", factor: 1.5 },
+    convection: @convection,
+    change: Change { absorber: "{changed.name}", factor: changed.factor },
   }
 }
 
-fn pressure_of(level: Int) -> F64 {
-  if level == layers { 1000.0 } else { (edges_hpa[level] + edges_hpa[level + 1]) / 2.0 }
+// The surface's level, which is also the number of layers.
+fn Model.surface(self) -> Int { @edges_hpa.size - 1 }
+
+fn Model.pressure(self, level: Int) -> F64 {
+  (@edges_hpa[level] + @edges_hpa[min(level + 1, @surface())]) / 2.0
 }
 
-fn mass_of(layer: Int) -> F64 { (edges_hpa[layer + 1] - edges_hpa[layer]) * 100.0 / 9.80665 }
+fn Model.mass(self, layer: Int) -> F64 {
+  (@edges_hpa[layer + 1] - @edges_hpa[layer]) * 100.0 / 9.80665
+}
+
+fn saturated_hpa(kelvin: F64) -> F64 {
+  6.112 * (2.501e6 / 461.5 * (1.0 / 273.15 - 1.0 / kelvin)).exp()
+}
+
+fn Model.vapor(self, layer: Int, kelvin: F64) -> F64 {
+  e = min(@humidities[layer] * saturated_hpa(kelvin), @pressure(layer))
+  max(287.04 / 461.5 * e / (@pressure(layer) - (1.0 - 287.04 / 461.5) * e), @least_vapor)
+}
 
 // What a black body emits below the cut, and above it.
 fn black_body(kelvin: F64) -> [F64; 2] {
@@ -84,35 +141,44 @@ fn black_body(kelvin: F64) -> [F64; 2] {
   [total * (1.0 - share), total * share]
 }
 
-// The net downward radiation at each edge.
-fn Case.net_down(self, gas_factor: F64, temperatures: [F64]) -> List<F64> {
+data Streams { solar_down: F64, solar_up: F64, infrared_down: F64, infrared_up: F64 }
+
+fn Streams.solar(self) -> F64 { @solar_down - @solar_up }
+fn Streams.infrared(self) -> F64 { @infrared_down - @infrared_up }
+fn Streams.net(self) -> F64 { @solar() + @infrared() }
+
+// The radiation at each edge.
+fn Model.streams(self, temperatures: [F64]) -> List<Streams> {
   // The optical depth from the top to each edge, in the two infrared bands and the solar one.
-  var depths = [[0.0; 5]; 3]
-  for i in 0..layers {
-    saturated = 6.112 * (2.501e6 / 461.5 * (1.0 / 273.15 - 1.0 / temperatures[i])).exp()
-    e = @relative_humidity() * saturated
-    q = max(287.04 / 461.5 * e / (pressure_of(i) - (1.0 - 287.04 / 461.5) * e), 1e-5)
-    depths[0][i + 1] = depths[0][i] + 0.5 * gas_factor * @gas_kg_kg(i) * mass_of(i)
-    depths[1][i + 1] = depths[1][i] + 0.05 * pressure_of(i) / 1000.0 * q * mass_of(i)
-    depths[2][i + 1] = depths[2][i] + (@haze_kg_kg(i) + 0.002 * q) * mass_of(i)
+  surface = @surface()
+  var depths = List.filled(3, List.filled(surface + 1, 0.0))
+  for i in 0..surface {
+    q = @vapor(i, temperatures[i])
+    depths[0][i + 1] = depths[0][i] + 0.5 * @gas[i] * @mass(i)
+    depths[1][i + 1] = depths[1][i] + 0.05 * @pressure(i) / 1000.0 * q * @mass(i)
+    depths[2][i + 1] = depths[2][i] + (@haze[i] + 0.002 * q) * @mass(i)
   }
 
   emitted = temperatures.map(kelvin => black_body(kelvin))
-  List.filled_by(layers + 1, edge => {
-    solar = depths[2]
-    reflected = @surface_albedo() * (-solar[layers] / 0.4).exp() * passes(solar, layers, edge)
-    var net = @sunlight()
-      * (0.6 * ((-solar[edge] / 0.4).exp() - reflected) + 0.4 * (1.0 - @surface_albedo()))
+  List.filled_by(surface + 1, edge => {
+    var infrared_down = 0.0, infrared_up = 0.0
     for band in 0..2 {
-      net -= emitted[layers][band] * passes(depths[band], layers, edge)
-      for i in 0..layers {
-        // This is positive for a layer above the edge, and negative for one below it.
-        net += emitted[i][band]
-          * (passes(depths[band], i + 1, edge) - passes(depths[band], i, edge))
+      infrared_up += emitted[surface][band] * passes(depths[band], surface, edge)
+      for i in 0..surface {
+        seen = (passes(depths[band], i + 1, edge) - passes(depths[band], i, edge)).abs()
+        edit stream = if i < edge { infrared_down } else { infrared_up }
+        stream += emitted[i][band] * seen
       }
     }
 
-    net
+    solar = depths[2]
+    reflected = (-solar[surface] / @cos_zenith).exp() * passes(solar, surface, edge)
+    Streams {
+      solar_down: @sunlight * (0.6 * (-solar[edge] / @cos_zenith).exp() + 0.4),
+      solar_up: @sunlight * @albedo * (0.6 * reflected + 0.4),
+      infrared_down,
+      infrared_up,
+    }
   })
 }
 
@@ -121,59 +187,152 @@ fn passes(depths: [F64], from: Int, to: Int) -> F64 {
   (-1.66 * (depths[from] - depths[to]).abs()).exp()
 }
 
-// Every level has the same heat capacity, so mixing keeps the sum of the temperatures.
-fn Case.adjust(self, edit temperatures: List<F64>) {
-  shape = List.filled_by(layers + 1, i => pressure_of(i).pow(0.28704 * @lapse_k_km() / 9.80665))
-  var blocks = List<(Int, F64)>()  // Each one's top level, and its potential temperature.
-  for level in 0..=layers {
-    var top = level, potential = temperatures[level] / shape[level]
-    while blocks.last() is some((above_top, above)) and above < potential {
-      top = above_top
-      potential = temperatures[top..=level].sum() / shape[top..=level].sum()
-      _ = blocks.pop()
+// Rising air's dT/dp, from the textbook's lapse rates in K/m and the hydrostatic equation.
+fn Model.slope(self, kelvin: F64, hpa: F64) -> F64 {
+  lapse_rate = match @convection {
+    :lapse_rate_k_km(rate) => rate / 1000.0
+    :dry => 9.80665 / 1004.0
+    :moist => {
+      e = saturated_hpa(kelvin)
+      mixing_ratio = 287.04 / 461.5 * e / max(hpa - e, 1e-9)
+      9.80665 * (1.0 + 2.501e6 * mixing_ratio / (287.04 * kelvin))
+        / (1004.0 + 2.501e6 * 2.501e6 * mixing_ratio / (461.5 * kelvin * kelvin))
+    }
+    :off => panic("no air rises")
+  }
+
+  lapse_rate * 287.04 * kelvin / (9.80665 * hpa)
+}
+
+// Lifts air to a layer from the level below, by Kutta's 3/8 rule in steps of pressure.
+fn Model.lift(self, layer: Int, below_k: F64) -> F64 {
+  var t = below_k, p = @pressure(layer + 1)
+  while p > @pressure(layer) {
+    next = max(0.94 * p, @pressure(layer))
+    h = next - p
+    a = h * @slope(t, p)
+    b = h * @slope(t + a / 3.0, p + h / 3.0)
+    c = h * @slope(t - a / 3.0 + b, p + 2.0 * h / 3.0)
+    d = h * @slope(t + a - b + c, next)
+    t += (a + 3.0 * b + 3.0 * c + d) / 8.0
+    p = next
+  }
+
+  t
+}
+
+// The warming of any level in one step, in K for each W/m² that it gains. At 0.1, a surface of 330
+// K overshoots for ever.
+const pace = 0.04
+
+// `rising` is the heat that convection carries up through each edge.
+data Steady { temperatures: List<F64>, rising: List<F64> }
+
+fn Model.march(self, start: [F64]) -> Steady {
+  var temperatures = copy start, rising = List.filled(start.size, 0.0)
+  for _ in 0..100_000 {
+    before = copy temperatures
+    streams = @streams(temperatures)
+    net = List.filled_by(start.size, edge => streams[edge].net() - rising[edge]) + [0.0]
+    for level in 0..start.size { temperatures[level] += pace * (net[level] - net[level + 1]) }
+
+    // Convection strengthens where a layer is unstable, and fades to nothing where it's stable.
+    // Each step makes up only part of the shortfall, since moist air amplifies a change below.
+    var adjusted_k = 0.0
+    for layer in reverse 0..@surface() {
+      if @convection is :off { break }
+      shortfall_k = @lift(layer, temperatures[layer + 1]) - temperatures[layer]
+      extra = max(shortfall_k / 8.0 / pace, -rising[layer + 1])
+      rising[layer + 1] += extra
+      temperatures[layer] += pace * extra
+      temperatures[layer + 1] -= pace * extra
+      adjusted_k += pace * extra.abs()
     }
 
-    blocks.push((top, potential))
+    if adjusted_k < 2e-8 and every i in 0..start.size { temperatures[i].is_near(before[i], 2e-8) } {
+      return Steady { temperatures, rising }
+    }
   }
 
-  for (top, potential) in blocks {
-    for level in top..=layers { temperatures[level] = potential * shape[level] }
-  }
+  panic("the model didn't settle")
 }
 
-fn Case.march(self, gas_factor: F64) -> List<F64> {
-  var temperatures = List.filled(layers + 1, 220.0)
-  loop {
-    before = copy temperatures
-    net = @net_down(gas_factor, temperatures) + [0.0]
-    for level in 0..=layers { temperatures[level] += 0.1 * (net[level] - net[level + 1]) }
-    @adjust(edit temperatures)
-    if every i in 0..=layers { temperatures[i].is_near(before[i], 1e-7) } { return temperatures }
-  }
+// The upper edge of the convection that rises from the surface.
+fn Steady.top(self) -> Int? {
+  edge = try @rising.find_last_where(flow => flow <= 1e-4)
+  if edge < @rising.size - 1 { edge } else { none }
 }
 
-fn Case.compare(self, gas_factor: F64, summary: Summary) {
-  temperatures = @march(gas_factor)
-  net = @net_down(gas_factor, temperatures)
-  expect summary.surface_temperature_k.is_near(temperatures[layers], 1e-4)
-  for edge in 0..=layers {
-    expect summary.edges[edge].convective_up_w_m2.is_near(net[edge], 1e-3)
+fn Model.compare(self, steady: Steady, summary: Summary) {
+  streams = @streams(steady.temperatures)
+  expect summary.surface_temperature_k.is_near(steady.temperatures[@surface()], 1e-4)
+  expect summary.convection_top_hpa == steady.top().map(edge => @edges_hpa[edge])
+  for i, edge in summary.edges {
+    expect edge.solar_down_w_m2.is_near(streams[i].solar_down, 1e-3)
+    expect edge.solar_up_w_m2.is_near(streams[i].solar_up, 1e-3)
+    expect edge.infrared_down_w_m2.is_near(streams[i].infrared_down, 1e-3)
+    expect edge.infrared_up_w_m2.is_near(streams[i].infrared_up, 1e-3)
+    expect edge.convective_up_w_m2.is_near(streams[i].net(), 1e-3)
   }
 
   for i, layer in summary.layers {
-    expect layer.temperature_k.is_near(temperatures[i], 1e-4)
-    expect (layer.label is :convective) == (net[i] > 1e-4 or net[i + 1] > 1e-4)
+    is_convective = steady.rising[i] > 1e-4 or steady.rising[i + 1] > 1e-4
+    expect (layer.label is :convective) == is_convective
+    expect is_convective
+      == summary.convecting_regions.any(span => span.top_hpa < @pressure(i) < span.bottom_hpa)
+    expect layer.pressure_hpa.is_near(@pressure(i), 1e-9)
+    expect layer.temperature_k.is_near(steady.temperatures[i], 1e-4)
+    expect (layer.vapor_kg_kg / @vapor(i, steady.temperatures[i])).is_near(1.0, 1e-4)
+
+    per_day = 86400.0 / 1004.0 / @mass(i)
+    solar = streams[i].solar() - streams[i + 1].solar()
+    infrared = streams[i].infrared() - streams[i + 1].infrared()
+    expect layer.solar_heating_k_day.is_near(solar * per_day, 1e-4)
+    expect layer.infrared_heating_k_day.is_near(infrared * per_day, 1e-4)
+  }
+}
+
+fn Case.compare(self) {
+  base = Model(self, is_changed: false)
+  changed = Model(self, is_changed: true)
+  report = Report(experiment.run(base.input(@changed)))
+  response = report.response else panic("a change was asked for")
+
+  first = base.march(List.filled(base.edges_hpa.size, 100.0))
+  base.compare(first, report.equilibrium)
+  changed.compare(changed.march(first.temperatures), response.equilibrium)
+
+  before = base.streams(first.temperatures)
+  after = changed.streams(first.temperatures)
+  expect response.forcing_at_top_w_m2.is_near(after[0].net() - before[0].net(), 1e-3)
+  expect (response.forcing_at_convection_top_w_m2 is none) == (first.top() is none)
+  if first.top() is some(edge) and response.forcing_at_convection_top_w_m2 is some(forcing) {
+    expect forcing.is_near(after[edge].net() - before[edge].net(), 1e-3)
   }
 }
 
 test "a run agrees with the plain model, before and after the change" (case: Case) {
   set_time_limit(120s)
-  report = Report(experiment.run(case.input()))
-  response = report.response else panic("a change was asked for")
-  case.compare(1.0, report.equilibrium)
-  case.compare(1.5, response.equilibrium)
+  case.compare()
+}
 
-  temperatures = case.march(1.0)
-  forcing = case.net_down(1.5, temperatures)[0] - case.net_down(1.0, temperatures)[0]
-  expect response.forcing_at_top_w_m2.is_near(forcing, 1e-3)
+test "so does a warm, humid column, with each kind of convection and each absorber changed" {
+  set_time_limit(120s)
+  case = Case {
+    sun: 10,
+    albedo: 2,
+    zenith: 0,
+    top: 10,
+    surface: 0,
+    layers: [
+      Layer { thickness: 18, humidity: 2, gas: 4, haze: 3 },
+      Layer { thickness: 25, humidity: 4, gas: 4, haze: 0 },
+      Layer { thickness: 30, humidity: 6, gas: 6, haze: 0 },
+      Layer { thickness: 25, humidity: 8, gas: 10, haze: 1 },
+    ],
+    slope: each(:lapse(4), :moist, :dry, :off),
+    changed: each(Absorber.all),
+  }
+
+  case.compare()
 }
