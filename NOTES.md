@@ -35,3 +35,5 @@
   given pressures.
 - Changing `h2o` scales the relative humidity and its minimum, if `humidity` is given. A change that
   takes any amount over 1, or leaves a layer with no infrared absorption, is bad input.
+- A heating rate that's too large for a float, as in an opaque layer of 1e-307 hPa, is printed as
+  `Infinity` or `-Infinity`, which `--json` puts in quotes.

@@ -46,7 +46,8 @@ pub fn Grid.level_count(self) -> Int { @edges_hpa.size }
 // The pressure at which a level's temperature applies: a layer's middle, or the surface.
 pub fn Grid.pressure_hpa(self, level: Int) -> F64 {
   if level == @layer_count() { return @edges_hpa[level] }
-  (@edges_hpa[level] + @edges_hpa[level + 1]) / 2.0
+  (top, bottom) = (@edges_hpa[level], @edges_hpa[level + 1])
+  if (top + bottom).is_finite() { (top + bottom) / 2.0 } else { top / 2.0 + bottom / 2.0 }
 }
 
 pub fn Grid.mass_kg_m2(self, layer: Int) -> F64 {

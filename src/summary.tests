@@ -43,3 +43,23 @@ test "a layer with almost no mass has a finite heating rate" {
   layer = summarize(Input { ..gray(1, 1e20), pressure_edges_hpa: [0.0, 1e-318] }).layers[0]
   expect layer.solar_heating_k_day == 0.0 and layer.infrared_heating_k_day.is_finite()
 }
+
+test "pressures whose sum overflows are solved like any others" {
+  pressure_edges_hpa: List<F64> = [1e308, 1.00001e308, 1.00002e308]
+  summary = summarize(Input { ..gray(2, 1e-300), pressure_edges_hpa, convection: :moist })
+  expect summary.layers[0].pressure_hpa.is_near(1.000005e308, 1e293)
+}
+
+test "a heating rate that's too large for a float is infinite, and the temperatures still hold" {
+  var given = Input {
+    ..gray(1, 1.0),
+    pressure_edges_hpa: [0.0, 1e-307],
+    convection: :lapse_rate_k_km(6.5),
+  }
+
+  given.absorbers_kg_kg["gas"] = :uniform(1.0)
+  given.infrared_bands[0].absorption = absorbing("gas", 1e308)
+  layer = summarize(given).layers[0]
+  expect layer.infrared_heating_k_day == -F64.infinity()
+  expect layer.temperature_k.is_near(255.0644, 1e-3)
+}
