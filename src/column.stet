@@ -191,6 +191,11 @@ pub fn Column.vapor_kg_kg(self, layer: Int, kelvin: F64) -> F64 {
 
 // The same column with no moisture feedback, and the vapor that it has at these temperatures.
 pub fn Column.with_vapor_held(self, temperatures: [F64]) -> Column {
+  claim identical(result, Column { ..self, vapor: result.vapor })
+  claim result.vapor is :fixed(held)
+    and held.size == @grid.layer_count()
+    and every layer, amount in held { identical(amount, @vapor_kg_kg(layer, temperatures[layer])) }
+
   amounts = List.filled_by(@grid.layer_count(), layer => @vapor_kg_kg(layer, temperatures[layer]))
   Column { ..self, vapor: :fixed(amounts) }
 }

@@ -31,6 +31,27 @@ test "feedback isn't blamed for a column that would be out of range without it" 
   expect verdict(gray(12, 30.0)) == :other_cause
 }
 
+test "feedback isn't blamed if the column would freeze or burn without end anyway" {
+  expect verdict(sunlit(each(0.0, 1e9))) == :other_cause
+}
+
+test "blame goes by the range that was given" {
+  // Under clear air, this surface would be at 285 K.
+  expect verdict(Input { ..sunlit(500.0), temperature_range_k: TemperatureRange { high: 280.0 } })
+    == :other_cause
+  expect verdict(Input { ..sunlit(500.0), temperature_range_k: TemperatureRange { high: 290.0 } })
+    == :feedback
+}
+
+test "a runaway is blamed on feedback even if mild air's vapor would be too opaque" {
+  expect verdict(Input { ..humid(12, 1.0, 1e5), sunlight_w_m2: 500.0 }) == :feedback
+}
+
+test "feedback isn't blamed for a cold column just because more vapor would warm it" {
+  range = TemperatureRange { low: 233.0 }
+  expect verdict(Input { ..humid(1, 0.2, 0.5), temperature_range_k: range }) == :other_cause
+}
+
 test "a runaway is blamed on feedback even if dry air would be too cold" {
   range = TemperatureRange { low: 250.0 }
   expect verdict(Input { ..sunlit(500.0), temperature_range_k: range }) == :feedback
