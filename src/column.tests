@@ -42,6 +42,8 @@ test "bands can't overlap, be empty or share out more than all sunlight" {
     == "infrared_bands[0]: to_cm must be above from_cm"
   expect refusal(Input { ..base, solar_bands: List.filled(2, solar_band(0.6, 1.0)) })
     == "solar_bands: the shares add up to over 1"
+  expect refusal(Input { ..base, solar_bands: [solar_band(1.0, 1.0), solar_band(1e-9, 1.0)] })
+    == "solar_bands: the shares add up to over 1"
   expect refusal(Input { ..base, solar_bands: List.filled(20, solar_band(0.05, 1.0)) })
     == "accepted"
 }
@@ -81,4 +83,7 @@ test "a layer that only vapor could reach needs some vapor" {
   expect refusal(given).contains("layer 1 absorbs no infrared")
   given.humidity = input.Humidity { relative: :uniform(0.0), minimum_kg_kg: 1e-6 }
   expect refusal(given) == "accepted"
+  given.humidity = none
+  given.absorbers_kg_kg["h2o"] = :by_layer([0.001, 0.0])
+  expect refusal(given).contains("layer 2 absorbs no infrared")
 }

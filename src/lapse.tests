@@ -41,3 +41,14 @@ test "one long lift matches two short ones" {
 test "air that's past boiling still cools as it rises" {
   expect 400.0 < lift(:moist, 1000.0, 500.0, 500.0) < 500.0
 }
+
+test "air that's lifted to no pressure is at 0 K" {
+  // The middle of this layer rounds to 0.
+  given = Input {
+    ..gray(1, 1e300),
+    pressure_edges_hpa: [0.0, 5e-324],
+    convection: each(:dry, :moist),
+  }
+
+  expect lifted_k(Column(given), 0, 300.0) == 0.0
+}

@@ -65,6 +65,26 @@ test "input that can't be used exits with 2" with scenarios {
   })
 }
 
+fn run_with_field(field: Str) -> CommandResult { run_edited(slab, "320,", "320, {field},") }
+
+test "each optional setting is refused just past its limit" with scenarios {
+  with_tool(() => {
+    expect run_with_field(`"cos_zenith": 0`)
+      == refusal(2, "cos_zenith: must be above 0 and at most 1")
+    expect run_with_field(`"cos_zenith": 1.001`)
+      == refusal(2, "cos_zenith: must be above 0 and at most 1")
+    expect run_with_field(`"tolerance_w_m2": 0`) == refusal(2, "tolerance_w_m2: must be above 0")
+    expect run_with_field(`"temperature_range_k": {"low": 49.9}`)
+      == refusal(2, "temperature_range_k.low: must be from 50 to 1000")
+    expect run_with_field(`"temperature_range_k": {"high": 1000.1}`)
+      == refusal(2, "temperature_range_k.high: must be from 50 to 1000")
+    expect run_with_field(`"temperature_range_k": {"low": 300, "high": 300}`)
+      == refusal(2, "temperature_range_k: low must be below high")
+    expect run_with_field(`"cos_zenith": 1, "temperature_range_k": {"low": 50, "high": 1000}`)
+      == CommandResult { stdout: slab_report.utf8_lossy() }
+  })
+}
+
 test "a column with no equilibrium exits with 1, says why and prints nothing" with scenarios {
   with_tool(() => {
     expect run_edited(slab, "320", "3200")

@@ -42,6 +42,17 @@ test "the search stops if the column freezes or burns without end" {
   expect outcome_of(Input { ..gray(3, 1.0), sunlight_w_m2: each(0.0, 1e9) }) is :escaped(_)
 }
 
+test "the search starts at 100 K, and stops within a step of 20 K or 2000 K" {
+  expect cold_start(Column(gray(1, 1.0)))
+    == State { temperatures_k: [100.0, 100.0], mixed: [false] }
+  expect outcome_of(Input { ..gray(3, 1.0), sunlight_w_m2: 0.0 }) is :escaped(frozen)
+    and frozen.temperatures_k.min() is some(coldest)
+    and 19.0 <= coldest < 20.0
+  expect outcome_of(Input { ..gray(3, 1.0), sunlight_w_m2: 1e9 }) is :escaped(burnt)
+    and burnt.temperatures_k.max() is some(hottest)
+    and 2000.0 < hottest <= 2100.0
+}
+
 test "a black layer that convects stays at the effective temperature, over a cooler surface" {
   state = settled(Input { ..gray(1, 1e4), convection: :lapse_rate_k_km(6.5) })
   expect state.mixed == [true]
