@@ -71,24 +71,40 @@ the band. The exponent may be left out.
 **Proved,** for every input:
 - A list of pressures passes its check just when it has two or more, starts at 0 or above and rises
   strictly. No column is solved on any other.
+- The column that's solved has your pressures, sunlight, surface, humidity, convection, tolerance,
+  range and bands. Its optical depths follow the formula above, and the rest of the spectrum is clear.
+- A change multiplies the absorber that it names by your factor, and alters nothing else in the
+  input. The second column is built from that input in the same way. Its search starts from the first
+  equilibrium, whose own search starts cold.
 - Nothing but help is printed on standard output unless the column, and the changed one if you asked
-  for it, passed the checks below, with your pressures, tolerance and range.
-- The results have one entry for each layer, with one label, which is convective just when the layer
-  is mixed with a neighbor.
-- A change alters nothing in the input but the absorber that it names. Each reported warming is the
-  second equilibrium's temperature less the first's.
+  for it, passed the checks below. If a run then exits with 0, it has printed the report of those
+  results and nothing else. It exits with 1 just when a column has failed to reach an equilibrium.
+- A column counts as out of range just when its search ends with a temperature outside your range.
+  Moisture feedback is then blamed by the rule in NOTES.md, and never if the vapor is fixed.
+- The report has the temperatures and the flows that were checked, and one label for each layer,
+  which is convective just when the layer is mixed with a neighbor. The top of convection is the top
+  of the mixing that reaches the surface.
+- Each warming is the second equilibrium's temperature less the first's. Each forcing is the second
+  column's net radiation less the first's, at the first's temperatures, and at the top or at the
+  first's top of convection.
 
 **Checked on every run,** and it's proved that no result can skip the check:
-- Energy going down and coming up agree within the tolerance, at the top and at every edge.
+- Energy going down and coming up agree within the tolerance, at the top and at every edge, for the
+  radiation of the temperatures that are reported.
 - Every temperature is in range.
 - No layer is unstable, and mixed layers are on the slope of rising air. Convection carries heat only
   upward, and only where there's mixing.
 
+The proofs are about runs that finish, and don't rule out a panic. They take the physics and the
+search as given, so they'd hold with a wrong formula for a flux, or a search that always gave up.
+
 **Only tested:**
-- The physics that those checks use (fluxes, vapor and slopes), building the second column from the
-  scaled absorber, and the forcing. They're compared with exact gray solutions and with an
-  independent time-marching model. The moist adiabat is only compared with a chart value and its
-  dry limit.
-- That the search finds an equilibrium when there is one, and whether moisture feedback is to blame
-  when temperatures leave the range.
-- Reading the JSON, and turning the results into the printed tables, regions and JSON.
+- The physics: a layer's mass and middle pressure, fluxes, vapor, slopes and heating rates. They're
+  compared with exact gray solutions, and whole runs are compared with an independent time-marching
+  model to 1e-4 K. That covers uneven grids of one to six layers, every kind of convection, and a
+  change to each absorber. Five lifts along the moist adiabat are also held to within 1e-6 K of a
+  much finer integration.
+- That a valid input is accepted, that the search finds an equilibrium when there is one, and which
+  one it finds if there are several.
+- Reading the file and its JSON, the wording of messages and the level that they name, the list of
+  convecting regions, and laying the report out as tables or JSON.
