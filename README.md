@@ -80,7 +80,8 @@ the band. The exponent may be left out.
   for it, passed the checks below. If a run then exits with 0, it has printed the report of those
   results and nothing else. It exits with 1 just when a column has failed to reach an equilibrium.
 - A column counts as out of range just when its search ends with a temperature outside your range.
-  Moisture feedback is then blamed by the rule in NOTES.md, and never if the vapor is fixed.
+  The decision on whether moisture feedback is to blame follows the rule in NOTES.md, and never
+  blames it if the vapor is fixed.
 - The report has the temperatures and the flows that were checked, and one label for each layer,
   which is convective just when the layer is mixed with a neighbor. The top of convection is the top
   of the mixing that reaches the surface.
@@ -106,5 +107,7 @@ search as given, so they'd hold with a wrong formula for a flux, or a search tha
   much finer integration.
 - That a valid input is accepted, that the search finds an equilibrium when there is one, and which
   one it finds if there are several.
-- Reading the file and its JSON, the wording of messages and the level that they name, the list of
-  convecting regions, and laying the report out as tables or JSON.
+- The message when there's no equilibrium: that it gives the cause that was found, names the right
+  level, and has feedback judged from where that column's search started.
+- Reading the file and its JSON, listing the convecting regions, and laying the report out as tables
+  or JSON.
