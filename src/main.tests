@@ -131,6 +131,14 @@ test "the example is read from a file, and its response is printed" with scenari
   })
 }
 
+test "the example reaches a tolerance of 1e-10" with scenarios {
+  with_tool(() => {
+    strict = run_edited(earth.utf8_lossy(), "340,", `340, "tolerance_w_m2": 1e-10,`)
+    expect strict.stderr == ""
+    expect strict.stdout == earth_report.utf8_lossy().replace("within 0.001", "within 1e-10")
+  })
+}
+
 test "--json gives every number in full" with scenarios {
   with_tool(() => {
     printed = run_command("--json", input: earth).stdout
