@@ -56,3 +56,25 @@ test "feedback after a change is judged against the vapor of the first equilibri
     message: "no equilibrium with h2o x 0.25: moisture feedback drives temperatures out of range: layer 1 falls below 233 K",
   }
 }
+
+type LayerCount = Int where 1 <= it <= 12
+type Decades = Int where 0 <= it <= 12
+
+test "a run settles as closely as floats allow, however thin the air or small the change" (
+  layer_count: LayerCount,
+  thinness: Decades,
+  smallness: Decades,
+) {
+  given = Input {
+    ..gray(layer_count, 30.0 * 0.1.powi(thinness)),
+    convection: each(:off, :dry, :moist, :lapse_rate_k_km(6.5)),
+    tolerance_w_m2: 1e-10,
+    temperature_range_k: input.TemperatureRange { high: 1000.0 },
+  }
+
+  wanted = Change { absorber: "gas", factor: 1.0 + 0.1.powi(smallness) }
+  direct = run(change.apply(given, wanted)).base.state
+  for level, kelvin in changed_state(Input { ..given, change: wanted }).temperatures_k {
+    expect kelvin.is_near(direct.temperatures_k[level], 1e-10)
+  }
+}
