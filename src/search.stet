@@ -26,6 +26,9 @@ const largest_change = 0.05
 const least_damping = 1e-12
 const max_attempts = 2000
 
+// Each gains about six digits, which is how good the derivatives are.
+const finishing_steps = 2
+
 pub fn cold_start(column: Column) -> State {
   State {
     temperatures_k: List.filled(column.grid.level_count(), start_k),
@@ -47,6 +50,7 @@ pub fn search(column: Column, start: State) -> Outcome {
 
       // A heavily damped step is short even far from equilibrium.
       if step.warming_k.all(change => change.abs() * (1.0 + damping) < settled_k) {
+        state.finish(column)
         return :settled(state)
       }
 
@@ -58,6 +62,16 @@ pub fn search(column: Column, start: State) -> Outcome {
   }
 
   :unsettled
+}
+
+// Damped steps stop short of the balance, which a tight tolerance would notice. Newton's method
+// goes the rest of the way, as far as rounding allows.
+fn State.finish(edit self, column: Column) {
+  for _ in 0..finishing_steps {
+    step = LinearBudget(column, @temperatures_k).step(0.0, @mixed) else return
+    if not is_small(step.warming_k, self) { return }
+    @advance(column, step)
+  }
 }
 
 // The step is only linear, so this also puts each layer back on or above the slope of rising air.

@@ -86,6 +86,32 @@ test "holding vapor at the amounts that the feedback reached gives the same temp
   for level, kelvin in settled(given).temperatures_k { expect kelvin.is_near(moist[level], 1e-6) }
 }
 
+test "a balance is finished even if a layer's warming would feed itself, but for its neighbors" {
+  column = Column(input.parse("""
+    \{
+      "pressure_edges_hpa": [121, 152, 163, 345, 1013],
+      "sunlight_w_m2": 127,
+      "cos_zenith": 0.865,
+      "surface_albedo": 0.044,
+      "absorbers_kg_kg": \{"co2": [0.000398, 0.00735, 0.00154, 0.000109]},
+      "convection": "off",
+      "humidity": \{"relative": 0.755},
+      "infrared_bands": [
+        \{"from_cm": 327, "to_cm": 675, "absorption": \{"co2": \{"m2_kg": 30.9}}},
+        \{"from_cm": 962, "absorption": \{"h2o": \{"m2_kg": 18.6, "pressure_exponent": 1}}}
+      ],
+      "solar_bands": [
+        \{"share": 0.349, "absorption": \{"h2o": \{"m2_kg": 22}}},
+        \{"share": 0.362, "absorption": \{"h2o": \{"m2_kg": 11}}}
+      ],
+      "tolerance_w_m2": 1e-11
+    }
+    """))
+
+  found = equilibrium.solve(column, cold_start(column)).state
+  expect LinearBudget(column, found.temperatures_k).step(least_damping, found.mixed) is none
+}
+
 type Decade = Int where -6 <= it <= 3
 type Thickness = Int where 1 <= it <= 300
 type Layers = List<(Thickness, Decade)> where 1 <= it.size <= 12

@@ -62,7 +62,8 @@ pub fn LinearBudget.new(column: Column, temperatures: [F64]) -> LinearBudget {
 }
 
 // Returns none if this much damping isn't enough for a stable step. Damping is one over the length
-// of the step, so with none this is a step of Newton's method.
+// of the step, so with none this is a step of Newton's method, which heads for the nearest balance
+// without asking whether it's stable.
 pub fn LinearBudget.step(self, damping: F64, last_mixed: [Bool]) -> Step? {
   var mixed = copy last_mixed, tried = Set<List<Bool>>()
   while not tried.has(mixed) and tried.size <= 2 * mixed.size {
@@ -100,7 +101,7 @@ fn LinearBudget.warming(self, damping: F64, regions: [Region]) -> List<F64>? {
     right[index] += @surplus(damping, level, offsets)
   }
 
-  bottoms = try linear.solve(rows, right)
+  bottoms = try linear.solve(rows, right, must_be_stable: damping > 0.0)
   List.filled_by(size, level => offsets[level] + gains[level] * bottoms[region_of[level]])
 }
 
