@@ -131,6 +131,17 @@ test "the example is read from a file, and its response is printed" with scenari
   })
 }
 
+test "feedback is named though the column is further out of range at its other end" with scenarios {
+  with_tool(() => {
+    range = `"temperature_range_k": {"low": 220, "high": 285}`
+    expect run_edited(earth.utf8_lossy(), "340,", "340, {range},") == refusal(
+      1,
+      "no equilibrium: moisture feedback drives temperatures out of range: "
+        + "the surface rises above 285 K",
+    )
+  })
+}
+
 test "the example reaches a tolerance of 1e-10" with scenarios {
   with_tool(() => {
     strict = run_edited(earth.utf8_lossy(), "340,", `340, "tolerance_w_m2": 1e-10,`)
