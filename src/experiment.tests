@@ -78,3 +78,26 @@ test "a run settles as closely as floats allow, however thin the air or small th
     expect kelvin.is_near(direct.temperatures_k[level], 1e-10)
   }
 }
+
+type Low = Int where 200 <= it <= 259
+type High = Int where 260 <= it <= 310
+type Sunlight = Int where 280 <= it <= 360
+
+fn names_feedback(given: Input, low: Int, high: Int) -> Bool {
+  temperature_range_k = input.TemperatureRange { low: F64(low), high: F64(high) }
+  _ = run(Input { ..given, temperature_range_k }) catch Unsolved(unsolved) {
+    return unsolved.message.contains("moisture feedback")
+  }
+
+  false
+}
+
+test "feedback is named just if it would be for one end of the range alone" (
+  sunlight: Sunlight,
+  low: Low,
+  high: High,
+) {
+  given = Input { ..humid(4, 0.8, 0.05), sunlight_w_m2: F64(sunlight) }
+  expect names_feedback(given, low, high)
+    == (names_feedback(given, low, 1000) or names_feedback(given, 50, high))
+}
