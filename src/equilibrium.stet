@@ -46,9 +46,10 @@ pub type Equilibrium {
 // The energy that crosses an edge, in W/m².
 pub data Flow { radiation: Flux, convective_up: F64 }
 
-pub type NoEquilibrium = out_of_range(Excess) | unbalanced(Imbalance) | unsettled
+// `out_of_range` has an excess for each end of the range that was passed, the larger first.
+pub type NoEquilibrium = out_of_range(List<Excess>) | unbalanced(Imbalance) | unsettled
 
-// The level that's furthest out of range.
+// The level that's furthest past one end of the range.
 pub data Excess { level: Int, is_too_hot: Bool }
 
 // The first edge that's out of balance.
@@ -71,7 +72,8 @@ pub fn solve(column: Column, start: State) -> Equilibrium {
 
   match search.search(column, start) {
     :settled(state) => check(column, state)
-    :escaped(state) => fail NoEquilibrium.out_of_range(excess(column.range, state))
+    // The other levels are still on their way, so they aren't judged.
+    :escaped(state) => fail NoEquilibrium.out_of_range([excess(column.range, state)])
     :unsettled => fail NoEquilibrium.unsettled
   }
 }
@@ -93,7 +95,7 @@ fn check(column: Column, state: State) -> Equilibrium {
   claim if succeeds { identical(result.column, column) }
 
   if not state.temperatures_k.all(kelvin => column.range.low <= kelvin <= column.range.high) {
-    fail NoEquilibrium.out_of_range(excess(column.range, state))
+    fail NoEquilibrium.out_of_range(excesses(column.range, state))
   }
 
   if not follows_rising_air(column, state) { panic("the search left a layer off its slope") }
@@ -127,6 +129,17 @@ fn excess(range: TemperatureRange, state: State) -> Excess {
   level = state.temperatures_k.find_max_by(kelvin => max(kelvin / range.high, range.low / kelvin))
     else panic("a column has at least two levels")
   Excess { level, is_too_hot: state.temperatures_k[level] > range.high }
+}
+
+fn excesses(range: TemperatureRange, state: State) -> List<Excess> {
+  larger = excess(range, state)
+  is_too_hot = not larger.is_too_hot
+  beyond_k = state.temperatures_k.map(kelvin => {
+    if is_too_hot { kelvin - range.high } else { range.low - kelvin }
+  })
+
+  level = beyond_k.find_max_by(kelvin => kelvin) else panic("a column has at least two levels")
+  if beyond_k[level] > 0.0 { [larger, Excess { level, is_too_hot }] } else { [larger] }
 }
 
 pub fn Equilibrium.surface_k(self) -> F64 { @state.temperatures_k[@column.grid.layer_count()] }

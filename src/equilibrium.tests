@@ -37,12 +37,12 @@ test "the range judges the result, and doesn't change it" {
   expect solve_cold(Input {
     ..base,
     temperature_range_k: TemperatureRange { high: 303.0 },
-  }) fails NoEquilibrium.out_of_range(Excess { level: 1, is_too_hot: true })
+  }) fails NoEquilibrium.out_of_range([Excess { level: 1, is_too_hot: true }])
 
   expect solve_cold(Input {
     ..base,
     temperature_range_k: TemperatureRange { low: 256.0 },
-  }) fails NoEquilibrium.out_of_range(Excess { level: 0, is_too_hot: false })
+  }) fails NoEquilibrium.out_of_range([Excess { level: 0, is_too_hot: false }])
 }
 
 test "the check refuses mixing that would have to carry heat down" {
@@ -68,15 +68,13 @@ test "a temperature right at an end of the range is inside it" {
   low = state.temperatures_k[0]
   high = state.temperatures_k[1]
   expect solve_within(low, high) succeeds
-  expect solve_within(low.nextafter(high), high) fails NoEquilibrium.out_of_range(Excess {
-    level: 0,
-    is_too_hot: false,
-  })
+  expect solve_within(low.nextafter(high), high) fails NoEquilibrium.out_of_range([
+    Excess { level: 0, is_too_hot: false },
+  ])
 
-  expect solve_within(low, high.nextafter(low)) fails NoEquilibrium.out_of_range(Excess {
-    level: 1,
-    is_too_hot: true,
-  })
+  expect solve_within(low, high.nextafter(low)) fails NoEquilibrium.out_of_range([
+    Excess { level: 1, is_too_hot: true },
+  ])
 }
 
 fn solve_within(low: input.RangeEnd, high: input.RangeEnd) -> Equilibrium {
@@ -90,4 +88,17 @@ test "the level that's named is out of range, on the side that's named" (levels:
   if levels.all(kelvin => 100 <= kelvin <= 373) { return }
   named = excess(TemperatureRange {}, State { temperatures_k, mixed: [false, false] })
   expect if named.is_too_hot { levels[named.level] > 373 } else { levels[named.level] < 100 }
+}
+
+test "each end of the range that's passed is listed once, with its furthest level" (
+  levels: [Kelvin; 3],
+) {
+  if levels.all(kelvin => 100 <= kelvin <= 373) { return }
+  state = State { temperatures_k: levels.map(kelvin => F64(kelvin)), mixed: [false, false] }
+  listed = excesses(TemperatureRange {}, state)
+  [coldest, _, hottest] = levels.sorted() else panic("there are three levels")
+  expect listed.filter(e => e.is_too_hot).map(e => levels[e.level])
+    == [hottest].filter(k => k > 373)
+  expect listed.filter(e => not e.is_too_hot).map(e => levels[e.level])
+    == [coldest].filter(k => k < 100)
 }

@@ -9,8 +9,9 @@ fn verdict(given: Input) -> Verdict {
   column = Column(given)
   start = search.cold_start(column)
   _ = equilibrium.solve(column, start) catch e {
-    :out_of_range(excess) = e else panic("the search failed")
-    return if is_to_blame(column, start, excess) { :feedback } else { :other_cause }
+    :out_of_range(excesses) = e else panic("the search failed")
+    is_blamed = excesses.any(excess => is_to_blame(column, start, excess))
+    return if is_blamed { :feedback } else { :other_cause }
   }
 
   :in_range
@@ -134,10 +135,9 @@ test "feedback can be to blame for a column that's too cold" {
     Column(Input { ..humid(1, 0.1, 0.5), temperature_range_k: TemperatureRange { low: 233.0 } })
   warm = State { temperatures_k: [280.0, 300.0], mixed: [false] }
   too_cold = Excess { level: 0, is_too_hot: false }
-  expect equilibrium.solve(column, warm) fails NoEquilibrium.out_of_range(Excess {
-    is_too_hot: false,
-    ..,
-  })
+  expect equilibrium.solve(column, warm) fails NoEquilibrium.out_of_range([
+    Excess { is_too_hot: false, .. },
+  ])
 
   expect is_to_blame(column, warm, too_cold)
   expect not is_to_blame(column, search.cold_start(column), too_cold)
