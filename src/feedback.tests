@@ -104,6 +104,26 @@ test "a runaway under a low sun is blamed on feedback, though vapor of 220 K doe
   expect verdict(given) == :feedback
 }
 
+test "feedback is blamed for a column that only the vapor of 160 to 175 K keeps in range" {
+  given = input.parse("""
+    \{
+      "pressure_edges_hpa": [38.1, 195, 1000],
+      "sunlight_w_m2": 588,
+      "surface_albedo": 0.0363,
+      "cos_zenith": 0.811,
+      "absorbers_kg_kg": \{"haze": [1.63e-5, 0.00243]},
+      "convection": "off",
+      "humidity": \{"relative": 0.889},
+      "infrared_bands": [\{"absorption": \{"h2o": \{"m2_kg": 887}}}],
+      "solar_bands": [
+        \{"share": 0.149, "absorption": \{"haze": \{"m2_kg": 4.97, "pressure_exponent": 1}}}
+      ]
+    }
+    """)
+
+  expect verdict(given) == :feedback
+}
+
 test "a runaway starts just where outgoing infrared stops rising with temperature" {
   // One convecting layer's temperature follows from the surface's, so the peak can be scanned for.
   given = humid(1, 1.0, 0.05)
