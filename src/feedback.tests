@@ -86,6 +86,18 @@ test hazy_verdict {
   1320.0, 0.02, 0.9 => :feedback  // 240 K
 }
 
+// Stronger vapor gives the same optical depth in colder air, so it's the same runaway.
+test "blame doesn't depend on how strongly vapor absorbs" {
+  expect hazy_verdict(960.0, 0.1 * 2.0.powi(each(0..=21)), 0.7) == :feedback
+}
+
+test "a runaway is blamed on feedback from a warm start too, as after a change" {
+  column = Column(Input { ..humid(2, 1.0, 10.0.powi(each(-1..=9))), sunlight_w_m2: 900.0 })
+  warm = State { temperatures_k: [280.0, 320.0, 340.0], mixed: [false, false] }
+  expect equilibrium.solve(column, warm) fails NoEquilibrium.out_of_range(_)
+  expect is_to_blame(column, warm, Excess { level: 2, is_too_hot: true })
+}
+
 test "a runaway under a low sun is blamed on feedback, though vapor of 220 K doesn't stop it" {
   given = input.parse("""
     \{
