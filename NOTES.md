@@ -27,8 +27,9 @@
 - The range judges the final temperatures, and doesn't affect them. A search that goes below 20 K or
   above 2000 K stops there, and counts as out of range.
 - Moisture feedback is blamed if the column stays inside that end of the range with its vapor held
-  fixed: at the amounts that it started with or, if it's too hot, those of air at 180, 200, 220 or
-  240 K.
+  fixed: at the amounts that it started with or, if it's too hot, those of air at any multiple of 10 K
+  from 100 to 240 K. If it settles beyond both ends, each is judged, and one that feedback drove is
+  the one that's named.
 - A column that keeps oscillating, as it can when vapor absorbs much sunlight, gets no profile. The
   run says that the temperatures didn't settle.
 - A convecting region ends at the edges of its layers, so the top of convection is always one of the

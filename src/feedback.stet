@@ -3,7 +3,8 @@ import ./column { Column }
 import ./equilibrium { Excess }
 import ./search { State }
 
-const mild_k = [180.0, 200.0, 220.0, 240.0]
+// From 100 to 240 K.
+const trial_k: List<F64> = List.filled_by(15, index => 100.0 + 10.0 * F64(index))
 
 // The feedback is to blame if the column doesn't leave the range on that side when its vapor is
 // held at the amounts that it started with.
@@ -15,9 +16,9 @@ pub fn is_to_blame(column: Column, start: State, excess: Excess) -> Bool {
   claim result
     == (column.vapor is :relative(_)
       and (stays_inside(column.with_vapor_held(start.temperatures_k), start, excess)
-        or excess.is_too_hot and any kelvin in [180.0, 200.0, 220.0, 240.0] {
+        or excess.is_too_hot and any tens in 10..=24 {
           stays_inside(
-            column.with_vapor_held(List.filled(column.grid.level_count(), kelvin)),
+            column.with_vapor_held(List.filled(column.grid.level_count(), 10.0 * F64(tens))),
             start,
             excess,
           )
@@ -26,9 +27,10 @@ pub fn is_to_blame(column: Column, start: State, excess: Excess) -> Bool {
   if column.vapor is :fixed(_) { return false }
   if avoids(column.with_vapor_held(start.temperatures_k), start, excess) { return true }
 
-  // A cold start has almost no vapor, which can leave a sunlit layer with no way to cool. So a
-  // column that overheats is also tried with the vapor of milder air.
-  excess.is_too_hot and mild_k.any(kelvin => {
+  // A cold start has almost no vapor, which can leave a sunlit layer with no way to cool, and a
+  // warm one may have too much already. So a column that overheats is also tried with other
+  // amounts.
+  excess.is_too_hot and trial_k.any(kelvin => {
     avoids(column.with_vapor_held(List.filled(column.grid.level_count(), kelvin)), start, excess)
   })
 }
