@@ -42,6 +42,10 @@ test "the search stops if the column freezes or burns without end" {
   expect outcome_of(Input { ..gray(3, 1.0), sunlight_w_m2: each(0.0, 1e9) }) is :escaped(_)
 }
 
+test "it also stops under sunlight that would overflow if it were doubled" {
+  expect outcome_of(Input { ..gray(3, 1.0), sunlight_w_m2: 1.7e308 }) is :escaped(_)
+}
+
 test "the search starts at 100 K, and stops within a step of 20 K or 2000 K" {
   expect cold_start(Column(gray(1, 1.0)))
     == State { temperatures_k: [100.0, 100.0], mixed: [false] }
