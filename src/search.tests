@@ -46,6 +46,18 @@ test "it also stops under sunlight that would overflow if it were doubled" {
   expect outcome_of(Input { ..gray(3, 1.0), sunlight_w_m2: 1.7e308 }) is :escaped(_)
 }
 
+test "far too much sunlight burns a column, wherever it's absorbed" {
+  given = Input {
+    ..gray(3, 1.0),
+    sunlight_w_m2: F64.max_value() / each(1.0, 2.0, 10.0, 1e3, 1e100, 1e200, 1e300),
+    surface_albedo: each(0.0, 0.9),
+    solar_bands: [solar_band(1.0, each(0.0, 1.0, 1e3))],
+    convection: each(:off, :dry, :moist),
+  }
+
+  expect outcome_of(given) is :escaped(state) and state.temperatures_k.any(t => t > hottest_k)
+}
+
 test "the search starts at 100 K, and stops within a step of 20 K or 2000 K" {
   expect cold_start(Column(gray(1, 1.0)))
     == State { temperatures_k: [100.0, 100.0], mixed: [false] }
