@@ -49,7 +49,8 @@ pub fn LinearBudget.new(column: Column, temperatures: [F64]) -> LinearBudget {
 
   inertia = List.filled_by(size, level => {
     budget = budgets[level]
-    2.0 * (budget.solar_absorbed + budget.infrared_absorbed + budget.emitted) / temperatures[level]
+    turnover = budget.solar_absorbed + budget.infrared_absorbed + budget.emitted
+    turnover / temperatures[level] * 2.0  // Doubling first could overflow.
   })
 
   stability = List.filled_by(size - 1, layer => {
