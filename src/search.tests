@@ -84,6 +84,25 @@ test "a column that's stable anyway isn't changed by convection" {
   expect state.temperatures_k[1].is_near(effective_k * 2.0.pow(0.25), 1e-3)
 }
 
+test "a column on the verge of convecting reaches equilibrium, mixed or not" {
+  // Among equal black layers, radiation's slope is steepest between the last and the surface.
+  layer_count = each(1..=4)
+  n = F64(layer_count)
+  neutral_k_km = ((n + 1.0) / n).ln() / 4.0 / (n / (n - 0.5)).ln() * 9806.65 / 287.04
+  rate = neutral_k_km * (1.0 + each(-1.0, 1.0) * 0.1.powi(each(6..=17)))
+  still = Input { ..gray(layer_count, 1e4), sunlight_w_m2: 20.0, tolerance_w_m2: 1e-7 }
+  column = Column(Input { ..still, convection: :lapse_rate_k_km(rate) })
+  start = each(cold_start(column), settled(still))
+  for level, kelvin in equilibrium.solve(column, start).state.temperatures_k {
+    expect kelvin.is_near(effective_k / 2.0 * F64(level + 1).pow(0.25), 1e-3)
+  }
+}
+
+test "a loose tolerance doesn't leave thin layers short of their balance" {
+  given = gray(3, each(1e-9, 1.0))
+  expect settled(Input { ..given, tolerance_w_m2: 1e3 }) == settled(given)
+}
+
 test "sunlight that's absorbed aloft drives convection there, over still air" {
   var given = Input { ..gray(6, 30.0), convection: :lapse_rate_k_km(6.5) }
   given.absorbers_kg_kg["haze"] = :by_layer([0.0, 0.0, 0.5, 0.0, 0.0, 0.0])
