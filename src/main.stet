@@ -41,6 +41,9 @@ fn main() -> u8 {
   // A script can tell from the exit code that there was no equilibrium.
   claim (result == 1) == (experiment.run failed experiment.Unsolved)
 
+  // Unless it printed the help, a run that exits with 0 has solved the column.
+  claim if result == 0 and cli.report never called { experiment.run returned _ }
+
   options = cli.read<Options>(program) catch e { return cli.report(e) }
   source = io.reader_or_stdin(options.file?.path()).read_all() catch e {
     return report_error(bad_input, "{e}")

@@ -51,6 +51,11 @@ pub fn Summary.new(found: Equilibrium) -> Summary {
     found.flows[0].radiation.solar_down + found.flows[0].radiation.infrared_down,
   )
 
+  claim identical(
+    result.outgoing_w_m2,
+    found.flows[0].radiation.solar_up + found.flows[0].radiation.infrared_up,
+  )
+
   // Every layer is reported once, with its own temperature and label.
   claim result.layers.size == found.column.grid.edges_hpa.size - 1
   claim every index, layer in result.layers {
