@@ -9,6 +9,15 @@
   rises from the surface. Regions aloft are listed beside it.
 - **Which way are pressures ordered?** From the top down. A list that starts at the surface is
   refused, and not turned over.
+- **When has moisture feedback "driven" a column out of range?** When one of the fixed amounts of
+  vapor listed below keeps it inside. So a column that needs an amount between them, or a moister
+  one, is only called out of range. And a changed column can be blamed though it would also overheat
+  with the first equilibrium's vapor. The alternative is to ask only about that vapor.
+- **Does a balance count if a real column would oscillate around it?** It's printed if the search
+  lands on it, with no warning, and otherwise the run says that temperatures didn't settle. The
+  alternatives are to look harder for it, or to refuse it, which needs the surface's heat capacity.
+- **Should a run say that a column has several equilibria?** It gives one, and doesn't look for
+  others, though they can be tens of kelvins apart, and one may be in range when this one isn't.
 
 ## Rules that must always hold
 1. A column whose pressures aren't strictly ordered is never solved.
@@ -22,16 +31,18 @@
    differ only in the absorber that I changed.
 
 ## Other rules
-- If a column has several equilibria, it gets the one that it reaches by warming from 100 K. The
-  changed column goes on from the first equilibrium.
+- If a column has several equilibria, it gets the one that it reaches by warming from 100 K, with
+  thin and thick layers at the same pace. The changed column goes on from the first equilibrium.
+- The tolerance judges the final flows, and doesn't affect the temperatures.
 - The range judges the final temperatures, and doesn't affect them. A search that goes below 20 K or
   above 2000 K stops there, and counts as out of range.
 - Moisture feedback is blamed if the column stays inside that end of the range with its vapor held
   fixed: at the amounts that it started with or, if it's too hot, those of air at any multiple of 10 K
   from 100 to 240 K. If it settles beyond both ends, each is judged, and one that feedback drove is
   the one that's named.
-- A column that keeps oscillating, as it can when vapor absorbs much sunlight, gets no profile. The
-  run says that the temperatures didn't settle.
+- If the search keeps oscillating, as it can when vapor absorbs much sunlight, there's no profile, and
+  the run says that the temperatures didn't settle. It says the same if a layer's emission is too
+  small for a float, as when its only band starts at 60,000 cm⁻¹.
 - A convecting region ends at the edges of its layers, so the top of convection is always one of the
   given pressures.
 - Changing `h2o` scales the relative humidity and its minimum, if `humidity` is given. A change that

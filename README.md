@@ -25,6 +25,7 @@ whose bands are illustrative and not fitted to spectra:
 
 It exits with 0 for an equilibrium, 1 if there's none, 2 for bad input and 3 if output was lost.
 A column of 137 layers takes about 0.2 s, one of 500 about 5 s, and one of 1,000 about a minute.
+A column with `humidity` that overheats can take 25 times as long, to see whether feedback did it.
 
 ## Input
 
@@ -43,7 +44,7 @@ a list with a number from 0 to 1 for each layer, or one such number for them all
 | `solar_bands` | A list of `{"share": 0.25, "absorption": …}`. The rest of the sunlight isn't absorbed by the air | none |
 | `convection` | The slope that rising air sets: `{"lapse_rate_k_km": 6.5}`, `"dry"` or `"moist"`. `"off"` gives pure radiative balance | 6.5 K/km |
 | `change` | `{"absorber": "co2", "factor": 2}` solves again with that absorber scaled | none |
-| `tolerance_w_m2` | How closely energy has to balance at each edge | 0.001 |
+| `tolerance_w_m2` | How closely energy has to balance at each edge. Below about 1e-10, rounding may prevent it, or below 1e-8 if a layer is within a nanokelvin of convecting | 0.001 |
 | `temperature_range_k` | `{"low": 100, "high": 373}`, each from 50 to 1000 | as shown |
 
 An `absorption` is `{"name": {"m2_kg": 0.1, "pressure_exponent": 0}}`, for each absorber that acts in
@@ -98,6 +99,7 @@ the band. The exponent may be left out.
 
 The proofs are about runs that finish, and don't rule out a panic. They take the physics and the
 search as given, so they'd hold with a wrong formula for a flux, or a search that always gave up.
+The tolerance is in W/m², so the check says little about the temperature of a nearly clear layer.
 
 **Only tested:**
 - The physics: a layer's mass and middle pressure, fluxes, vapor, slopes and heating rates. They're
@@ -107,7 +109,9 @@ search as given, so they'd hold with a wrong formula for a flux, or a search tha
   much finer integration.
 - That a valid input is accepted, that the search finds an equilibrium when there is one, and which
   one it finds if there are several.
+- That the search goes as far as rounding allows, in thin layers too. Gray columns are held to
+  1e-10 W/m².
 - The message when there's no equilibrium: that it gives the cause that was found, names the right
-  level, and has feedback judged from where that column's search started.
+  level, and has feedback judged at each end of the range, from where that column's search started.
 - Reading the file and its JSON, listing the convecting regions, and laying the report out as tables
   or JSON.
