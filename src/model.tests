@@ -259,7 +259,7 @@ fn Model.march(self, start: [F64]) -> Steady {
 
 // The upper edge of the convection that rises from the surface.
 fn Steady.top(self) -> Int? {
-  edge = try @rising.find_last_where(flow => flow <= 1e-4)
+  edge = try @rising.find_last_where(flow => flow == 0.0)
   if edge < @rising.size - 1 { edge } else { none }
 }
 
@@ -276,7 +276,7 @@ fn Model.compare(self, steady: Steady, summary: Summary) {
   }
 
   for i, layer in summary.layers {
-    is_convective = steady.rising[i] > 1e-4 or steady.rising[i + 1] > 1e-4
+    is_convective = steady.rising[i] > 0.0 or steady.rising[i + 1] > 0.0
     expect (layer.label is :convective) == is_convective
     expect is_convective
       == summary.convecting_regions.any(span => span.top_hpa < @pressure(i) < span.bottom_hpa)
@@ -332,6 +332,26 @@ test "so does a warm, humid column, with each kind of convection and each absorb
     ],
     slope: each(:lapse(4), :moist, :dry, :off),
     changed: each(Absorber.all),
+  }
+
+  case.compare()
+}
+
+test "so does a column whose convection is barely there" {
+  case = Case {
+    sun: 5,
+    albedo: 0,
+    zenith: 4,
+    top: 7,
+    surface: 6,
+    layers: [
+      Layer { thickness: 18, humidity: 4, gas: 1, haze: 5 },
+      Layer { thickness: 15, humidity: 4, gas: 4, haze: 0 },
+      Layer { thickness: 18, humidity: 1, gas: 4, haze: 4 },
+      Layer { thickness: 23, humidity: 2, gas: 4, haze: 0 },
+    ],
+    slope: :moist,
+    changed: :h2o,
   }
 
   case.compare()
