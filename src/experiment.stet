@@ -4,15 +4,24 @@ import ./column { Column, has_infrared_of, has_settings_of, has_solar_of, has_va
 import ./equilibrium { Equilibrium }
 import ./explain { explain }
 import ./input { Change, Input, invalid }
+import ./model_column { ModelColumn }
 import ./search { State }
 
-pub data Results { base: Equilibrium, changed: Changed? }
+pub data Results { base: Equilibrium, changed: Changed?, model: ModelColumn? = none }
 pub data Changed { change: Change, found: Equilibrium }
 
 // A column has no equilibrium, and `message` says which and why.
 pub data Unsolved { message: Text }
 
 pub fn run(given: Input) -> Results {
+  // A mistake in the model is reported before any search, and the searches never see the model.
+  reference = given.without_model()
+  own = given.model else return solve_reference(reference)
+  model = ModelColumn(own, Column(reference).grid)
+  Results { ..solve_reference(reference), model }
+}
+
+fn solve_reference(given: Input) -> Results {
   // The first equilibrium is that of the given column.
   claim if succeeds { is_column_of(result.base.column, given) }
 

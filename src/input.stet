@@ -19,7 +19,10 @@ pub data Input is Json {
   change: Change? = none,
   tolerance_w_m2: Positive = 0.001,
   temperature_range_k: TemperatureRange = TemperatureRange {},
+  model: Model? = none,
 }
+
+pub fn Input.without_model(self) -> Input { Input { ..self, model: none } }
 
 // The absorber that's water vapor. Its amount comes from `humidity`, or else from
 // `absorbers_kg_kg`.
@@ -56,6 +59,21 @@ pub data SolarBand is Json { share: Fraction, absorption: Map<Text, Absorption> 
 // The cross-section of a kilogram of an absorber is m2_kg × (p / 1000 hPa) ^ pressure_exponent.
 pub data Absorption is Json { m2_kg: NonNegative, pressure_exponent: NonNegative = 0.0 }
 
+// The column of the user's own model, to compare with the equilibrium.
+pub data Model is Json {
+  temperatures_k: List<ModelKelvin>,
+  surface_temperature_k: ModelKelvin,
+  vapor_kg_kg: Profile? = none,
+  solar_down_w_m2: List<NonNegative>? = none,
+  solar_up_w_m2: List<NonNegative>? = none,
+  infrared_down_w_m2: List<NonNegative>? = none,
+  infrared_up_w_m2: List<NonNegative>? = none,
+  within_k: Positive = 1.0,
+  within_w_m2: Positive = 1.0,
+}
+
+pub type ModelKelvin = F64 where 50.0 <= it <= 1000.0, "must be from 50 to 1000"
+
 // The input can't be used, and `message` says where and why.
 pub data Invalid { message: Text }
 
@@ -78,16 +96,19 @@ pub fn Profile.values(self, layer_count: Int, field: Str) -> List<F64> {
   match self {
     :uniform(value) => List.filled(layer_count, value)
     :by_layer(values) => {
-      if values.size != layer_count {
-        fail invalid(
-          field,
-          "has {values.size.with_noun("value", "values")} for "
-            + layer_count.with_noun("layer", "layers"),
-        )
-      }
-
+      check_count(field, values.size, layer_count, "layer")
       values.map(value => F64(value))
     }
+  }
+}
+
+// Fails unless a list has one value for each `place`, which is a layer or an edge.
+pub fn check_count(field: Str, count: Int, wanted: Int, place: Str) {
+  if count != wanted {
+    fail invalid(
+      field,
+      "has {count.with_noun("value", "values")} for {wanted.with_noun(place, "{place}s")}",
+    )
   }
 }
 

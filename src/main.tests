@@ -186,3 +186,71 @@ test "a column that keeps oscillating isn't called an equilibrium" with scenario
       == refusal(1, "no equilibrium: the search ended before the temperatures settled")
   })
 }
+
+const close_model = `"temperatures_k": [223.5, 240, 271.5], "surface_temperature_k": 286.5`
+
+fn with_model(source: Str, fields: Str) -> Text {
+  source.trim().trim_suffix("}") + `, "model": {` + fields + "}}"
+}
+
+fn run_model(fields: Str) -> CommandResult { run_command("", input: with_model(slab, fields)) }
+
+test "a mistake in the model's temperatures names its field" with scenarios {
+  with_tool(() => {
+    expect run_model(`"surface_temperature_k": 288`)
+      == refusal(2, "model.temperatures_k: is needed")
+    expect run_model(`"temperatures_k": [220, 240, 270]`)
+      == refusal(2, "model.surface_temperature_k: is needed")
+    expect run_model(`"temperatures_k": 250, "surface_temperature_k": 288`)
+      == refusal(2, "model.temperatures_k: must be a list")
+    expect run_model(close_model.replace("240, ", ""))
+      == refusal(2, "model.temperatures_k: has 2 values for 3 layers")
+    expect run_model(close_model.replace("240", "240, 250"))
+      == refusal(2, "model.temperatures_k: has 4 values for 3 layers")
+    for kelvin in ["49.9", "1000.1"] {
+      expect run_model(close_model.replace("240", kelvin))
+        == refusal(2, "model.temperatures_k[1]: must be from 50 to 1000")
+      expect run_model(close_model.replace("286.5", kelvin))
+        == refusal(2, "model.surface_temperature_k: must be from 50 to 1000")
+    }
+  })
+}
+
+fn run_model_with(field: Str, value: Str) -> CommandResult {
+  run_model("{close_model}, {json.quote(field)}: {value}")
+}
+
+test "so does one in its vapor, its fluxes or its limits" with scenarios {
+  with_tool(() => {
+    expect run_model_with("vapor_kg_kg", "[0]")
+      == refusal(2, "model.vapor_kg_kg: has 1 value for 3 layers")
+    expect run_model_with("vapor_kg_kg", "1.5")
+      == refusal(2, "model.vapor_kg_kg: must be from 0 to 1")
+    for flux in ["solar_down_w_m2", "solar_up_w_m2", "infrared_down_w_m2", "infrared_up_w_m2"] {
+      expect run_model_with(flux, "[]") == refusal(2, "model.{flux}: has 0 values for 4 edges")
+      expect run_model_with(flux, "[1, 2, 3, 4, 5]")
+        == refusal(2, "model.{flux}: has 5 values for 4 edges")
+      expect run_model_with(flux, "[1, 2, -3, 4]")
+        == refusal(2, "model.{flux}[2]: can't be negative")
+    }
+
+    for limit in ["within_k", "within_w_m2"] {
+      expect run_model_with(limit, "0") == refusal(2, "model.{limit}: must be above 0")
+    }
+
+    misspelled = run_model_with("solar_up", "[1, 2, 3, 4]")
+    expect misspelled.exit_code == 2 and misspelled.stderr.contains("model.solar_up: ")
+  })
+}
+
+test "a runaway fails as it does with no model, unless the model has a mistake" with scenarios {
+  with_tool(() => {
+    valid = `"temperatures_k": [250, 250, 250, 250, 250, 250, 250], "surface_temperature_k": 288`
+    expect run_command("", input: with_model(steamy.utf8_lossy(), valid))
+      == refusal(1, "no equilibrium: {runaway}")
+
+    short = `"infrared_up_w_m2": [300, 300, 300, 300, 300, 300, 300]`
+    expect run_command("", input: with_model(steamy.utf8_lossy(), "{valid}, {short}"))
+      == refusal(2, "model.infrared_up_w_m2: has 7 values for 8 edges")
+  })
+}
