@@ -197,6 +197,11 @@ pub fn Column.with_vapor_held(self, temperatures: [F64]) -> Column {
     and every layer, amount in held { identical(amount, @vapor_kg_kg(layer, temperatures[layer])) }
 
   amounts = List.filled_by(@grid.layer_count(), layer => @vapor_kg_kg(layer, temperatures[layer]))
+  @with_fixed_vapor(amounts)
+}
+
+// The same column with this vapor in each layer, which may leave a layer clear.
+pub fn Column.with_fixed_vapor(self, amounts: [F64]) -> Column {
   Column { ..self, vapor: :fixed(amounts) }
 }
 

@@ -1,6 +1,7 @@
 // The column of the user's own model, once its lists are known to fit the grid.
 import ./grid { Grid }
 import ./input { Model, NonNegative, check_count }
+import ./radiation { Stream }
 
 pub data ModelColumn {
   temperatures_k: List<F64>,  // for each level
@@ -15,6 +16,15 @@ pub data Fluxes {
   solar_up_w_m2: List<F64>? = none,
   infrared_down_w_m2: List<F64>? = none,
   infrared_up_w_m2: List<F64>? = none,
+}
+
+pub fn Fluxes.get(self, stream: Stream) -> [F64]? {
+  match stream {
+    :solar_down => try @solar_down_w_m2
+    :solar_up => try @solar_up_w_m2
+    :infrared_down => try @infrared_down_w_m2
+    :infrared_up => try @infrared_up_w_m2
+  }
 }
 
 // The largest differences with which the model still agrees.

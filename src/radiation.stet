@@ -25,6 +25,17 @@ pub data Flux {
   infrared_up: F64 = 0.0,
 }
 
+pub type Stream = solar_down | solar_up | infrared_down | infrared_up
+
+pub fn Flux.get(self, stream: Stream) -> F64 {
+  match stream {
+    :solar_down => @solar_down
+    :solar_up => @solar_up
+    :infrared_down => @infrared_down
+    :infrared_up => @infrared_up
+  }
+}
+
 // What a level gains and loses. It's kept beside the fluxes, since their difference across a nearly
 // clear layer would be lost to rounding.
 pub data Budget { solar_absorbed: F64 = 0.0, infrared_absorbed: F64 = 0.0, emitted: F64 = 0.0 }

@@ -135,7 +135,7 @@ fn Layer.new(found: Equilibrium, index: Int) -> Layer {
 }
 
 // The division comes first, since one over a tiny mass could overflow.
-fn kelvin_per_day(heating_w_m2: F64, mass_kg_m2: F64) -> F64 {
+pub fn kelvin_per_day(heating_w_m2: F64, mass_kg_m2: F64) -> F64 {
   heating_w_m2 / mass_kg_m2 * seconds_per_day / air.specific_heat
 }
 

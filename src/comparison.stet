@@ -1,0 +1,118 @@
+// How the user's model differs from the reference. Its temperatures are compared with the
+// equilibrium's, but its fluxes with the radiation of its own temperatures, so that a fault in its
+// convection doesn't look like one in its radiation.
+import ./column { Column }
+import ./equilibrium { Equilibrium }
+import ./lapse
+import ./model_column { Fluxes, Limits, ModelColumn }
+import ./radiation { Budget, Flux, Stream, radiation_at }
+import ./summary { kelvin_per_day }
+
+pub data Comparison {
+  agrees: Bool,
+  surface_temperature_k: F64,
+  surface_difference_k: F64,
+  layers: List<Layer>,
+  edges: List<Edge>,
+  flux_differences: Fluxes,
+  limits: Limits,
+}
+
+pub data Layer {
+  pressure_hpa: F64,
+  temperature_k: F64,
+  difference_k: F64,
+  unstable_k: F64,
+  vapor_kg_kg: F64,
+  solar_heating_k_day: F64,
+  infrared_heating_k_day: F64,
+}
+
+// The radiation that's worked out at the model's temperatures.
+pub data Edge {
+  pressure_hpa: F64,
+  solar_down_w_m2: F64,
+  solar_up_w_m2: F64,
+  infrared_down_w_m2: F64,
+  infrared_up_w_m2: F64,
+  net_down_w_m2: F64,
+}
+
+pub fn Comparison.new(base: Equilibrium, model: ModelColumn) -> Comparison {
+  column = with_models_vapor(base.column, model)
+  radiation = radiation_at(column, model.temperatures_k)
+  differences_k = List.filled_by(column.grid.level_count(), level => {
+    model.temperatures_k[level] - base.state.temperatures_k[level]
+  })
+
+  flux_differences = Fluxes {
+    solar_down_w_m2: differences_in(:solar_down, model.fluxes, radiation.edges),
+    solar_up_w_m2: differences_in(:solar_up, model.fluxes, radiation.edges),
+    infrared_down_w_m2: differences_in(:infrared_down, model.fluxes, radiation.edges),
+    infrared_up_w_m2: differences_in(:infrared_up, model.fluxes, radiation.edges),
+  }
+
+  surface = column.grid.layer_count()
+  Comparison {
+    agrees: are_within(model.limits, differences_k, flux_differences),
+    surface_temperature_k: model.temperatures_k[surface],
+    surface_difference_k: differences_k[surface],
+    layers: List.filled_by(surface, index => {
+      Layer(column, index, model.temperatures_k, differences_k[index], radiation.levels[index])
+    }),
+    edges: List.filled_by(column.grid.level_count(), index => {
+      Edge(column.grid.edges_hpa[index], radiation.edges[index])
+    }),
+    flux_differences,
+    limits: model.limits,
+  }
+}
+
+fn with_models_vapor(column: Column, model: ModelColumn) -> Column {
+  if model.vapor_kg_kg is some(amounts) { column.with_fixed_vapor(amounts) } else { column }
+}
+
+fn differences_in(stream: Stream, given: Fluxes, worked_out: [Flux]) -> List<F64>? {
+  fluxes = try given.get(stream)
+  List.filled_by(worked_out.size, edge => fluxes[edge] - worked_out[edge].get(stream))
+}
+
+fn are_within(limits: Limits, differences_k: [F64], flux_differences: Fluxes) -> Bool {
+  differences_k.all(difference => difference.abs() <= limits.within_k)
+    and Stream.all.all(stream => {
+      differences = flux_differences.get(stream) else return true
+      differences.all(difference => difference.abs() <= limits.within_w_m2)
+    })
+}
+
+fn Layer.new(
+  column: Column,
+  index: Int,
+  temperatures_k: [F64],
+  difference_k: F64,
+  budget: Budget,
+) -> Layer {
+  kelvin = temperatures_k[index]
+  lifted_k = lapse.lifted_k(column, index, temperatures_k[index + 1])
+  mass = column.grid.mass_kg_m2(index)
+  Layer {
+    pressure_hpa: column.grid.pressure_hpa(index),
+    temperature_k: kelvin,
+    difference_k,
+    unstable_k: if kelvin < lifted_k { lifted_k - kelvin } else { 0.0 },
+    vapor_kg_kg: column.vapor_kg_kg(index, kelvin),
+    solar_heating_k_day: kelvin_per_day(budget.solar_absorbed, mass),
+    infrared_heating_k_day: kelvin_per_day(budget.infrared_absorbed - budget.emitted, mass),
+  }
+}
+
+fn Edge.new(pressure_hpa: F64, flux: Flux) -> Edge {
+  Edge {
+    pressure_hpa,
+    solar_down_w_m2: flux.solar_down,
+    solar_up_w_m2: flux.solar_up,
+    infrared_down_w_m2: flux.infrared_down,
+    infrared_up_w_m2: flux.infrared_up,
+    net_down_w_m2: flux.net_down(),
+  }
+}
