@@ -116,3 +116,32 @@ fn Edge.new(pressure_hpa: F64, flux: Flux) -> Edge {
     net_down_w_m2: flux.net_down(),
   }
 }
+
+pub data WorstTemperature { level: Int, difference_k: F64 }
+pub data WorstFlux { edge: Int, stream: Stream, difference_w_m2: F64 }
+
+// A tie goes to the highest level.
+pub fn Comparison.worst_temperature(self) -> WorstTemperature {
+  var differences_k = @layers.map(layer => layer.difference_k)
+  differences_k.push(@surface_difference_k)
+  level =
+    differences_k.find_max_by(difference => difference.abs()) else panic("a column has a surface")
+  WorstTemperature { level, difference_k: differences_k[level] }
+}
+
+// A tie goes to the highest edge, and then to the first stream. It's none if no flux was given.
+pub fn Comparison.worst_flux(self) -> WorstFlux? {
+  var worst: WorstFlux? = none
+  for edge in 0..@edges.size {
+    for stream in Stream.all {
+      differences = @flux_differences.get(stream) else continue
+      if worst is some(earlier) and differences[edge].abs() <= earlier.difference_w_m2.abs() {
+        continue
+      }
+
+      worst = WorstFlux { edge, stream, difference_w_m2: differences[edge] }
+    }
+  }
+
+  worst
+}

@@ -81,3 +81,42 @@ test "vapor that no band absorbs by is shown, and does nothing" {
   expect wet.layers.map(layer => layer.vapor_kg_kg) == [0.25, 1.0]
   expect wet.edges == compare(given, exact_model(given)).edges
 }
+
+// With so few sizes, most draws have a tie.
+type Small = Int where -2 <= it <= 2
+
+fn two_layers() -> Comparison { compare(gray(2, 1.0), exact_model(gray(2, 1.0))) }
+
+test "the worst temperature is the largest in size, and the highest of those" (drawn: [Small; 3]) {
+  var comparison = two_layers()
+  for layer in 0..2 { comparison.layers[layer].difference_k = F64(drawn[layer]) }
+  comparison.surface_difference_k = F64(drawn[2])
+
+  level = [0, 1, 2].sorted_by(at => (-drawn[at].abs(), at))[0]
+  expect comparison.worst_temperature()
+    == WorstTemperature { level, difference_k: F64(drawn[level]) }
+}
+
+test "so is the worst flux, and then it's in the first stream" (drawn: [[Small; 3]?; 4]) {
+  lists = drawn.map(stream => stream.map(edges => edges.map(small => F64(small))))
+  var comparison = two_layers()
+  comparison.flux_differences = Fluxes {
+    solar_down_w_m2: lists[0],
+    solar_up_w_m2: lists[1],
+    infrared_down_w_m2: lists[2],
+    infrared_up_w_m2: lists[3],
+  }
+
+  order = [Stream.solar_down, :solar_up, :infrared_down, :infrared_up]
+  var ranked = List<WorstFlux>()
+  for index, stream in order {
+    differences = lists[index] else continue
+    for edge, difference_w_m2 in differences {
+      ranked.push(WorstFlux { edge, stream, difference_w_m2 })
+    }
+  }
+
+  // The sort is stable, so it keeps the streams' order.
+  ranked.sort_by(flux => (-flux.difference_w_m2.abs(), flux.edge))
+  expect comparison.worst_flux() == ranked.first()
+}
