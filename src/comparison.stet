@@ -1,6 +1,7 @@
 // How the user's model differs from the reference. Its temperatures are compared with the
 // equilibrium's, but its fluxes with the radiation of its own temperatures, so that a fault in its
 // convection doesn't look like one in its radiation.
+import json { Json }
 import ./column { Column }
 import ./equilibrium { Equilibrium }
 import ./lapse
@@ -15,8 +16,10 @@ pub data Comparison {
   layers: List<Layer>,
   edges: List<Edge>,
   flux_differences: Fluxes,
-  limits: Limits,
+  limits: Limits = Limits {},  // Only the tables show these.
 }
+
+pub Comparison is Json { skip limits }
 
 pub data Layer {
   pressure_hpa: F64,

@@ -68,9 +68,11 @@ pub data Model is Json {
   solar_up_w_m2: List<NonNegative>? = none,
   infrared_down_w_m2: List<NonNegative>? = none,
   infrared_up_w_m2: List<NonNegative>? = none,
-  within_k: Positive = 1.0,
-  within_w_m2: Positive = 1.0,
+  within_k: Positive = default_limit,
+  within_w_m2: Positive = default_limit,
 }
+
+pub const default_limit = 1.0
 
 pub type ModelKelvin = F64 where 50.0 <= it <= 1000.0, "must be from 50 to 1000"
 

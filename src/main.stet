@@ -20,6 +20,7 @@ const program = "column-equilibrium"
 const no_equilibrium: u8 = 1
 const bad_input: u8 = 2
 const output_lost: u8 = 3
+const model_differs: u8 = 4
 
 fn report_error(exit_code: u8, message: Str) -> u8 {
   io.report(exit_code, "{system.unquoted_line("{program}: {message}")}")
@@ -32,7 +33,7 @@ fn main() -> u8 {
 
   // The column that's solved is the one that was read, and what's printed is its report.
   claim before experiment.run(given) { last input.parse returned read and identical(read, given) }
-  claim if result == 0 {
+  claim if result == 0 or result == 4 {
     every experiment.run(_) returned results {
       io.printed() == Report(results).json().bytes or io.printed() == Report(results).tables().bytes
     }
@@ -62,5 +63,5 @@ fn main() -> u8 {
     return report_error(output_lost, "the output is incomplete: {e}")
   }
 
-  0
+  if report.comparison is some(compared) and not compared.agrees { model_differs } else { 0 }
 }

@@ -254,3 +254,67 @@ test "a runaway fails as it does with no model, unless the model has a mistake" 
       == refusal(2, "model.infrared_up_w_m2: has 7 values for 8 edges")
   })
 }
+
+const model_files = embed "golden/models/"
+
+fn model_file(name: Str) -> Text {
+  (model_files.first_where(file => file.0 == name) else panic("no such file")).1.utf8_lossy()
+}
+
+test "the comparison follows the report, and a model that differs exits with 4" with scenarios {
+  (name, exit_code) = each(
+    ("close", 0),
+    ("unstable", 4),
+    ("tied", 0),
+    ("humid", 0),
+    ("own_vapor", 4),
+    ("hot_surface", 4),
+  )
+  with_tool(() => {
+    source = model_file("{name}.json")
+    expect run_command("", input: source)
+      == CommandResult { exit_code, stdout: model_file("{name}.txt") }
+
+    as_json = run_command("--json", input: source)
+    expect as_json.exit_code == exit_code
+    expect json.parse(as_json.stdout).at("comparison").at("agrees").bool() == (exit_code == 0)
+  })
+}
+
+fn names_in(object: json.Node) -> Text { object.entries().map(member => "{member.name}").join(" ") }
+
+test "--json has the comparison's fields, with just the fluxes that were given" with scenarios {
+  with_tool(() => {
+    printed = json.parse(run_command("--json", input: model_file("unstable.json")).stdout)
+    compared = printed.at("comparison")
+    expect names_in(compared)
+      == "agrees surface_temperature_k surface_difference_k layers edges flux_differences"
+    expect names_in(compared.at("layers").item(0))
+      == "pressure_hpa temperature_k difference_k unstable_k vapor_kg_kg "
+        + "solar_heating_k_day infrared_heating_k_day"
+    expect names_in(compared.at("edges").item(0))
+      == "pressure_hpa solar_down_w_m2 solar_up_w_m2 infrared_down_w_m2 infrared_up_w_m2 "
+        + "net_down_w_m2"
+    expect names_in(compared.at("flux_differences")) == "infrared_down_w_m2 infrared_up_w_m2"
+
+    no_fluxes = run_command("--json", input: model_file("close.json"))
+    expect no_fluxes.stdout.contains(`"flux_differences": {}`)
+    expect run_command("--json", input: slab).stdout.contains(`"comparison": null`)
+  })
+}
+
+test "a null counts as left out" with scenarios {
+  with_tool(() => {
+    expect run_with_field(`"model": null`) == CommandResult { stdout: slab_report.utf8_lossy() }
+    expect run_model_with("vapor_kg_kg", "null") == run_model(close_model)
+    expect run_model_with("solar_up_w_m2", "null") == run_model(close_model)
+  })
+}
+
+test "the verdict and the worst difference go by unrounded numbers" with scenarios {
+  with_tool(() => {
+    barely = run_model_with("solar_up_w_m2", "[81, 80, 81.0000001, 80]")
+    expect barely.exit_code == 4 and barely.stdout.contains("Verdict            differs\n")
+    expect barely.stdout.contains("+1.000 W/m2 in solar up at 500.000 hPa (limit 1)\n")
+  })
+}

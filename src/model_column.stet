@@ -1,6 +1,7 @@
 // The column of the user's own model, once its lists are known to fit the grid.
+import json { Json }
 import ./grid { Grid }
-import ./input { Model, NonNegative, check_count }
+import ./input { Model, NonNegative, check_count, default_limit }
 import ./radiation { Stream }
 
 pub data ModelColumn {
@@ -10,8 +11,8 @@ pub data ModelColumn {
   limits: Limits,
 }
 
-// A number for each edge, in each stream that the model gave.
-pub data Fluxes {
+// A number for each edge, in each stream that the model gave. JSON leaves out the others.
+pub data Fluxes is Json {
   solar_down_w_m2: List<F64>? = none,
   solar_up_w_m2: List<F64>? = none,
   infrared_down_w_m2: List<F64>? = none,
@@ -28,7 +29,7 @@ pub fn Fluxes.get(self, stream: Stream) -> [F64]? {
 }
 
 // The largest differences with which the model still agrees.
-pub data Limits { within_k: F64, within_w_m2: F64 }
+pub data Limits { within_k: F64 = default_limit, within_w_m2: F64 = default_limit }
 
 pub fn ModelColumn.new(given: Model, grid: Grid) -> ModelColumn {
   layer_count = grid.layer_count()

@@ -25,7 +25,12 @@ pub data Flux {
   infrared_up: F64 = 0.0,
 }
 
-pub type Stream = solar_down | solar_up | infrared_down | infrared_up
+pub table Stream | spectrum: Str | direction: Str {
+  solar_down     | "solar"       | "down"
+  solar_up       | "solar"       | "up"
+  infrared_down  | "infrared"    | "down"
+  infrared_up    | "infrared"    | "up"
+}
 
 pub fn Flux.get(self, stream: Stream) -> F64 {
   match stream {

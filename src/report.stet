@@ -2,11 +2,13 @@
 import json { Json }
 import printf
 import unicode
+import ./comparison { Comparison }
 import ./experiment { Results }
+import ./radiation { Stream }
 import ./response { Response }
 import ./summary { Edge, Layer, Summary }
 
-pub data Report { equilibrium: Summary, response: Response? }
+pub data Report { equilibrium: Summary, response: Response?, comparison: Comparison? = none }
 
 pub Report is Json { writes_null = true }
 
@@ -20,6 +22,7 @@ pub fn Report.new(results: Results) -> Report {
   Report {
     equilibrium: Summary(results.base),
     response: results.changed.map(changed => Response(results.base, changed)),
+    comparison: results.model.map(model => Comparison(results.base, model)),
   }
 }
 
@@ -34,6 +37,15 @@ pub fn Report.tables(self) -> Text {
 
   if @response is some(response) {
     sections += [response_facts(response), warming_table(response)]
+  }
+
+  if @comparison is some(compared) {
+    sections += [
+      comparison_facts(compared),
+      model_layer_table(compared),
+      model_edge_table(compared),
+    ]
+    if flux_difference_table(compared) is some(section) { sections.push(section) }
   }
 
   sections.join("\n")
@@ -136,6 +148,93 @@ fn warming_table(response: Response) -> Text {
   }
 
   "Layers after the change\n" + numbers(rows)
+}
+
+fn comparison_facts(compared: Comparison) -> Text {
+  surface = "{fixed(compared.surface_temperature_k)} K, difference {signed(compared.surface_difference_k)} K"
+  rows: List<List<Text>> = [
+    ["Verdict", if compared.agrees { "agrees" } else { "differs" }],
+    ["Worst temperature", worst_temperature(compared)],
+    ["Worst flux", worst_flux(compared)],
+    ["Model's surface", surface],
+  ]
+
+  "Comparison with the model\n" + facts(rows)
+}
+
+fn worst_temperature(compared: Comparison) -> Text {
+  worst = compared.worst_temperature()
+  place = if worst.level == compared.layers.size {
+    "the surface"
+  } else {
+    "layer {worst.level + 1}"
+  }
+
+  "{signed(worst.difference_k)} K at {place} (limit {compared.limits.within_k})"
+}
+
+fn worst_flux(compared: Comparison) -> Text {
+  worst = compared.worst_flux() else return "none given"
+  "{signed(worst.difference_w_m2)} W/m2 in {worst.stream.spectrum} {worst.stream.direction} "
+    + "at {pressure(compared.edges[worst.edge].pressure_hpa)} hPa "
+    + "(limit {compared.limits.within_w_m2})"
+}
+
+fn model_layer_table(compared: Comparison) -> Text {
+  var rows: List<List<Text>> = [
+    ["layer", "pressure", "temperature", "difference", "unstable", "vapor", "solar", "infrared"],
+    ["", "hPa", "K", "K", "K", "kg/kg", "K/day", "K/day"],
+  ]
+
+  for index, layer in compared.layers {
+    rows.push([
+      "{index + 1}",
+      pressure(layer.pressure_hpa),
+      fixed(layer.temperature_k),
+      signed(layer.difference_k),
+      fixed(layer.unstable_k),
+      scientific(layer.vapor_kg_kg),
+      fixed(layer.solar_heating_k_day),
+      fixed(layer.infrared_heating_k_day),
+    ])
+  }
+
+  "The model's layers\n" + numbers(rows)
+}
+
+fn model_edge_table(compared: Comparison) -> Text {
+  var rows: List<List<Text>> = [
+    ["pressure", "solar", "solar", "infrared", "infrared", "net"],
+    ["hPa", "down", "up", "down", "up", "down"],
+  ]
+
+  for edge in compared.edges {
+    rows.push([
+      pressure(edge.pressure_hpa),
+      fixed(edge.solar_down_w_m2),
+      fixed(edge.solar_up_w_m2),
+      fixed(edge.infrared_down_w_m2),
+      fixed(edge.infrared_up_w_m2),
+      fixed(edge.net_down_w_m2),
+    ])
+  }
+
+  "Radiation at the model's temperatures, in W/m2\n" + numbers(rows)
+}
+
+// It's none if no flux was given.
+fn flux_difference_table(compared: Comparison) -> Text? {
+  var headings: List<List<Text>> = [["pressure"], ["hPa"]]
+  var rows: List<List<Text>> = compared.edges.map(edge => [pressure(edge.pressure_hpa)])
+  for stream in Stream.all {
+    differences = compared.flux_differences.get(stream) else continue
+    headings[0].push(stream.spectrum)
+    headings[1].push(stream.direction)
+    for edge, difference in differences { rows[edge].push(signed(difference)) }
+  }
+
+  if headings[0].size == 1 { return none }
+  "The model's flux differences, in W/m2\n" + numbers(headings + rows)
 }
 
 fn facts(rows: [List<Text>]) -> Text { unicode.format_table(rows, []) }

@@ -1,0 +1,11 @@
+{
+  "pressure_edges_hpa": [0, 200, 500, 1000],
+  "sunlight_w_m2": 320,
+  "surface_albedo": 0.25,
+  "absorbers_kg_kg": {"gray": 0.001},
+  "infrared_bands": [{"absorption": {"gray": {"m2_kg": 0.1}}}],
+  "model": {
+    "temperatures_k": [223.5, 240, 271.5],
+    "surface_temperature_k": 286.5
+  }
+}

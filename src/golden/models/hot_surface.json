@@ -1,0 +1,12 @@
+{
+  "pressure_edges_hpa": [0, 200, 500, 1000],
+  "sunlight_w_m2": 320,
+  "surface_albedo": 0.25,
+  "absorbers_kg_kg": {"gray": 0.001},
+  "infrared_bands": [{"absorption": {"gray": {"m2_kg": 0.1}}}],
+  "convection": "off",
+  "model": {
+    "temperatures_k": [220, 230, 250],
+    "surface_temperature_k": 400
+  }
+}

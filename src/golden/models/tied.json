@@ -1,0 +1,13 @@
+{
+  "pressure_edges_hpa": [0, 200, 500, 1000],
+  "sunlight_w_m2": 320,
+  "surface_albedo": 0.25,
+  "absorbers_kg_kg": {"gray": 0.001},
+  "infrared_bands": [{"absorption": {"gray": {"m2_kg": 0.1}}}],
+  "model": {
+    "temperatures_k": [223, 240.5, 271.5],
+    "surface_temperature_k": 286.7,
+    "solar_up_w_m2": [80, 81, 79, 80],
+    "solar_down_w_m2": [320, 319, 321, 320]
+  }
+}
