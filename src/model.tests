@@ -41,6 +41,7 @@ data Model {
   gas: List<F64>,
   haze: List<F64>,
   convection: input.Convection,
+  own_vapor: List<F64>? = none,  // It takes the place of the humidities.
 }
 
 const cut_cm = 700.0
@@ -123,6 +124,7 @@ fn saturated_hpa(kelvin: F64) -> F64 {
 }
 
 fn Model.vapor(self, layer: Int, kelvin: F64) -> F64 {
+  if @own_vapor is some(amounts) { return amounts[layer] }
   e = min(@humidities[layer] * saturated_hpa(kelvin), @pressure(layer))
   max(287.04 / 461.5 * e / (@pressure(layer) - (1.0 - 287.04 / 461.5) * e), @least_vapor)
 }
@@ -355,4 +357,110 @@ test "so does a column whose convection is barely there" {
   }
 
   case.compare()
+}
+
+// How far a user's column is from the plain model's, in halves of a kelvin or of a W/m². Each list
+// is long enough for six layers.
+type Halves = Int where -5 <= it <= 5
+
+data Departure {
+  temperatures: [Halves; 7],
+  vapor: [Tenths; 6]?,
+  fluxes: [[Halves; 7]?; 4],
+  // Each limit is a quarter more than this many halves, so that no verdict hangs on rounding.
+  kelvin_limit: Tenths,
+  flux_limit: Tenths,
+}
+
+fn Streams.in_order(self) -> [F64; 4] { [@solar_down, @solar_up, @infrared_down, @infrared_up] }
+
+fn Departure.input(
+  self,
+  temperatures: [F64],
+  vapor: List<F64>?,
+  streams: [Streams],
+) -> input.Model {
+  fluxes = List.filled_by(4, stream => @fluxes[stream].map(halves => {
+    List.filled_by(streams.size, edge => {
+      input.NonNegative(max(streams[edge].in_order()[stream] + 0.5 * F64(halves[edge]), 0.0))
+    })
+  }))
+
+  input.Model {
+    temperatures_k: temperatures[..temperatures.size - 1].map(kelvin => input.ModelKelvin(kelvin)),
+    surface_temperature_k: temperatures[temperatures.size - 1],
+    vapor_kg_kg: vapor.map(amounts => by_layer(amounts)),
+    solar_down_w_m2: fluxes[0],
+    solar_up_w_m2: fluxes[1],
+    infrared_down_w_m2: fluxes[2],
+    infrared_up_w_m2: fluxes[3],
+    within_k: 0.5 * F64(@kelvin_limit) + 0.25,
+    within_w_m2: 0.5 * F64(@flux_limit) + 0.25,
+  }
+}
+
+test "a comparison finds the departures that were put in the plain model's column" (
+  case: Case,
+  departure: Departure,
+) {
+  set_time_limit(120s)
+  base = Model(case, is_changed: false)
+  surface = base.surface()
+  steady = base.march(List.filled(surface + 1, 100.0))
+  offsets_k = departure.temperatures[..surface + 1].map(halves => 0.5 * F64(halves))
+  temperatures = List.filled_by(surface + 1, i => steady.temperatures[i] + offsets_k[i])
+  own_vapor = departure.vapor.map(tenths => List.filled_by(surface, i => 1e-3 * F64(tenths[i])))
+  plain = Model { ..base, own_vapor }
+  streams = plain.streams(temperatures)
+
+  own = departure.input(temperatures, own_vapor, streams)
+  report = Report(experiment.run(Input { ..base.input(case.changed), model: own }))
+  compared = report.comparison else panic("a model was given")
+  expect compared.surface_temperature_k == temperatures[surface]
+  expect compared.surface_difference_k.is_near(offsets_k[surface], 1e-4)
+  expect compared.layers.size == surface and compared.edges.size == surface + 1
+
+  for i, layer in compared.layers {
+    lifted_k = if case.slope is :off { 0.0 } else { plain.lift(i, temperatures[i + 1]) }
+    expect layer.pressure_hpa.is_near(plain.pressure(i), 1e-9)
+    expect layer.temperature_k == temperatures[i]
+    expect layer.difference_k.is_near(offsets_k[i], 1e-4)
+    expect layer.unstable_k.is_near(max(lifted_k - temperatures[i], 0.0), 1e-4)
+    expect layer.vapor_kg_kg.is_near(plain.vapor(i, temperatures[i]), 1e-12)
+
+    per_day = 86400.0 / 1004.0 / plain.mass(i)
+    solar = streams[i].solar() - streams[i + 1].solar()
+    infrared = streams[i].infrared() - streams[i + 1].infrared()
+    expect layer.solar_heating_k_day.is_near(solar * per_day, 1e-4)
+    expect layer.infrared_heating_k_day.is_near(infrared * per_day, 1e-4)
+  }
+
+  for i, edge in compared.edges {
+    expect edge.pressure_hpa == plain.edges_hpa[i]
+    expect edge.solar_down_w_m2.is_near(streams[i].solar_down, 1e-6)
+    expect edge.solar_up_w_m2.is_near(streams[i].solar_up, 1e-6)
+    expect edge.infrared_down_w_m2.is_near(streams[i].infrared_down, 1e-6)
+    expect edge.infrared_up_w_m2.is_near(streams[i].infrared_up, 1e-6)
+    expect edge.net_down_w_m2.is_near(streams[i].net(), 1e-6)
+  }
+
+  var agrees = offsets_k.all(offset => offset.abs() <= own.within_k)
+  found = compared.flux_differences
+  for stream, (given, differences) in [
+    (own.solar_down_w_m2, found.solar_down_w_m2),
+    (own.solar_up_w_m2, found.solar_up_w_m2),
+    (own.infrared_down_w_m2, found.infrared_down_w_m2),
+    (own.infrared_up_w_m2, found.infrared_up_w_m2),
+  ] {
+    expect differences?.size == given?.size
+    (some(fluxes), some(reported)) = (given, differences) else continue
+    for edge, flux in fluxes {
+      difference = flux - streams[edge].in_order()[stream]
+      expect reported[edge].is_near(difference, 1e-6)
+      if difference.abs() > own.within_w_m2 { agrees = false }
+    }
+  }
+
+  expect compared.agrees == agrees
+  expect report.tables().contains("\nVerdict            agrees\n") == agrees
 }
