@@ -1,6 +1,7 @@
 // These tests run the real main on a simulated machine.
 import json
 import server/scenarios { CommandResult, run_command }
+import ./radiation { Stream }
 
 fn with_tool(scene: fn()) { scenarios.run(main, autostart: false, scene) }
 
@@ -316,5 +317,71 @@ test "the verdict and the worst difference go by unrounded numbers" with scenari
     barely = run_model_with("solar_up_w_m2", "[81, 80, 81.0000001, 80]")
     expect barely.exit_code == 4 and barely.stdout.contains("Verdict            differs\n")
     expect barely.stdout.contains("+1.000 W/m2 in solar up at 500.000 hPa (limit 1)\n")
+  })
+}
+
+// A model of the equilibrium that --json prints for this column, with the smallest limits there
+// are.
+fn own_model(source: Str) -> input.Model {
+  found = json.decode_strict<Report>(run_command("--json", input: source).stdout).equilibrium
+  input.Model {
+    temperatures_k: found.layers.map(layer => input.ModelKelvin(layer.temperature_k)),
+    surface_temperature_k: found.surface_temperature_k,
+    vapor_kg_kg: :by_layer(found.layers.map(layer => input.Fraction(layer.vapor_kg_kg))),
+    solar_down_w_m2: found.edges.map(edge => input.NonNegative(edge.solar_down_w_m2)),
+    solar_up_w_m2: found.edges.map(edge => input.NonNegative(edge.solar_up_w_m2)),
+    infrared_down_w_m2: found.edges.map(edge => input.NonNegative(edge.infrared_down_w_m2)),
+    infrared_up_w_m2: found.edges.map(edge => input.NonNegative(edge.infrared_up_w_m2)),
+    within_k: 5e-324,
+    within_w_m2: 5e-324,
+  }
+}
+
+test "the equilibrium's own numbers differ from it by exactly 0" with scenarios {
+  source = each(
+    "{slab}",
+    earth.utf8_lossy(),
+    steamy.utf8_lossy().replace("500,", `300, "convection": "moist",`),
+  )
+  gives_vapor = each(true, false)
+  with_tool(() => {
+    var model = own_model(source)
+    if not gives_vapor { model.vapor_kg_kg = none }
+    outcome =
+      run_command("--json", input: json.encode(input.Input { ..input.parse(source), model }))
+    expect outcome.exit_code == 0
+
+    compared = json.decode_strict<Report>(outcome.stdout).comparison else panic("a model was given")
+    expect compared.agrees and compared.surface_difference_k == 0.0
+    expect compared.layers.all(layer => layer.difference_k == 0.0 and layer.unstable_k == 0.0)
+    for stream in Stream.all {
+      expect compared.flux_differences.get(stream) is some(differences)
+        and differences == List.filled(compared.edges.size, 0.0)
+    }
+  })
+}
+
+test "a model far outside the range alters neither the reference nor its failure" with scenarios {
+  (setting, exit_code) = each(
+    (`"change": {"absorber": "gas", "factor": 2}`, 0),
+    (`"change": {"absorber": "gas", "factor": 2}, "temperature_range_k": {"high": 290}`, 1),
+    (`"temperature_range_k": {"low": 230}`, 1),
+    (`"tolerance_w_m2": 1e-300`, 1),
+    (`"change": {"absorber": "gas", "factor": 0}`, 2),
+  )
+
+  with_tool(() => {
+    source = slab.replace("320,", "320, {setting},")
+    alone = run_command("", input: source)
+    expect alone.exit_code == exit_code
+
+    wild = `"temperatures_k": [1000, 50, 1000], "surface_temperature_k": 50, "vapor_kg_kg": 1`
+    compared = run_command("", input: with_model(source, wild))
+    if exit_code == 0 {
+      expect compared.exit_code == 4
+      expect compared.stdout.starts_with(alone.stdout + "\nComparison with the model\n")
+    } else {
+      expect compared == alone
+    }
   })
 }

@@ -31,9 +31,15 @@ diff "$project/src/golden/earth.txt" out
 expect_exit 2 "$PROGRAM" --jsno "$project/examples/earth.json"
 [ ! -s out ] || { echo "a wrong option printed a profile"; exit 1; }
 
+models=$project/src/golden/models
+expect_exit 4 "$PROGRAM" "$models/unstable.json"
+diff "$models/unstable.txt" out
+
 if [ -w /dev/full ]; then
-  expect_exit 3 sh -c '"$0" "$1" > /dev/full' "$PROGRAM" "$project/examples/earth.json"
-  expect_text err 'the output is incomplete'
+  for column in "$project/examples/earth.json" "$models/close.json" "$models/unstable.json"; do
+    expect_exit 3 sh -c '"$0" "$1" > /dev/full' "$PROGRAM" "$column"
+    expect_text err 'the output is incomplete'
+  done
 fi
 
 expect_exit 1 "$PROGRAM" "$project/examples/runaway.json"
@@ -63,3 +69,12 @@ gray_column '"moist"' > fine.json
 expect_exit 0 "$PROGRAM" fine.json
 expect_text out 'to 1000.000 hPa'
 [ "$(grep -cE '^ *[0-9]+ .* (radiative|convective) ' out)" = 250 ] || { echo "a layer has no label"; exit 1; }
+
+# In an isothermal model, the infrared that goes up is the surface's 221.499 W/m2 at every edge.
+gray_column "\"moist\", \"model\": {
+  \"temperatures_k\": [$(seq 250 | sed 's/.*/250/' | paste -sd, -)],
+  \"surface_temperature_k\": 250,
+  \"infrared_up_w_m2\": [$(seq -s, 100 350)]
+}" > fine.json
+expect_exit 4 "$PROGRAM" fine.json
+expect_text out '+128.501 W/m2 in infrared up at 1000.000 hPa'
