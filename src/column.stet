@@ -202,6 +202,9 @@ pub fn Column.with_vapor_held(self, temperatures: [F64]) -> Column {
 
 // The same column with this vapor in each layer, which may leave a layer clear.
 pub fn Column.with_fixed_vapor(self, amounts: [F64]) -> Column {
+  claim identical(result, Column { ..self, vapor: result.vapor })
+  claim result.vapor is :fixed(held) and identical(held[..], amounts)
+
   Column { ..self, vapor: :fixed(amounts) }
 }
 

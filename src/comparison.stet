@@ -42,6 +42,28 @@ pub data Edge {
 }
 
 pub fn Comparison.new(base: Equilibrium, model: ModelColumn) -> Comparison {
+  // It agrees just when every difference that it reports is within the user's limits.
+  claim result.agrees == is_within(result, model.limits)
+
+  // Every level is reported, with the model's temperature less the equilibrium's.
+  claim result.layers.size == base.column.grid.edges_hpa.size - 1
+  claim every index, layer in result.layers {
+    identical(layer.difference_k, model.temperatures_k[index] - base.state.temperatures_k[index])
+  }
+
+  claim identical(
+    result.surface_difference_k,
+    model.temperatures_k[result.layers.size] - base.surface_k(),
+  )
+
+  // So is every flux that was given, less the one at the model's own temperatures and vapor.
+  spec own_column = with_models_vapor(base.column, model)
+  claim are_differences(
+    result.flux_differences,
+    model.fluxes,
+    radiation_at(own_column, model.temperatures_k).edges,
+  )
+
   column = with_models_vapor(base.column, model)
   radiation = radiation_at(column, model.temperatures_k)
   differences_k = List.filled_by(column.grid.level_count(), level => {
@@ -71,7 +93,60 @@ pub fn Comparison.new(base: Equilibrium, model: ModelColumn) -> Comparison {
   }
 }
 
+spec fn is_within(compared: Comparison, limits: Limits) -> Bool {
+  fluxes = compared.flux_differences
+  compared.surface_difference_k.abs() <= limits.within_k
+    and every layer in compared.layers { layer.difference_k.abs() <= limits.within_k }
+    and are_small(fluxes.solar_down_w_m2, limits.within_w_m2)
+    and are_small(fluxes.solar_up_w_m2, limits.within_w_m2)
+    and are_small(fluxes.infrared_down_w_m2, limits.within_w_m2)
+    and are_small(fluxes.infrared_up_w_m2, limits.within_w_m2)
+}
+
+spec fn are_small(differences: List<F64>?, limit: F64) -> Bool {
+  if differences is some(listed) {
+    every difference in listed { difference.abs() <= limit }
+  }
+}
+
+spec fn are_differences(reported: Fluxes, given: Fluxes, worked_out: [Flux]) -> Bool {
+  is_subtracted(
+    reported.solar_down_w_m2,
+    given.solar_down_w_m2,
+    worked_out.map(flux => flux.solar_down),
+  )
+    and is_subtracted(
+      reported.solar_up_w_m2,
+      given.solar_up_w_m2,
+      worked_out.map(flux => flux.solar_up),
+    )
+    and is_subtracted(
+      reported.infrared_down_w_m2,
+      given.infrared_down_w_m2,
+      worked_out.map(flux => flux.infrared_down),
+    )
+    and is_subtracted(
+      reported.infrared_up_w_m2,
+      given.infrared_up_w_m2,
+      worked_out.map(flux => flux.infrared_up),
+    )
+}
+
+spec fn is_subtracted(reported: List<F64>?, given: List<F64>?, worked_out: [F64]) -> Bool {
+  fluxes = given else return reported is none
+  reported is some(differences)
+    and differences.size == worked_out.size
+    and every edge, difference in differences {
+      edge < fluxes.size and identical(difference, fluxes[edge] - worked_out[edge])
+    }
+}
+
 fn with_models_vapor(column: Column, model: ModelColumn) -> Column {
+  claim match model.vapor_kg_kg {
+    none => identical(result, column)
+    some(amounts) => identical(result, column.with_fixed_vapor(amounts))
+  }
+
   if model.vapor_kg_kg is some(amounts) { column.with_fixed_vapor(amounts) } else { column }
 }
 

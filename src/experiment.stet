@@ -4,7 +4,7 @@ import ./column { Column, has_infrared_of, has_settings_of, has_solar_of, has_va
 import ./equilibrium { Equilibrium }
 import ./explain { explain }
 import ./input { Change, Input, invalid }
-import ./model_column { ModelColumn }
+import ./model_column { ModelColumn, fits, has_numbers_of }
 import ./search { State }
 
 pub data Results { base: Equilibrium, changed: Changed?, model: ModelColumn? = none }
@@ -14,6 +14,26 @@ pub data Changed { change: Change, found: Equilibrium }
 pub data Unsolved { message: Text }
 
 pub fn run(given: Input) -> Results {
+  // The reference is that of the input without its model, and so is any failure to find it.
+  claim if succeeds {
+    identical(Results { ..result, model: none }, solve_reference(given.without_model()))
+  }
+
+  spec is_valid = if given.model is some(own) { fits(own, given.pressure_edges_hpa.size - 1) }
+  claim if is_valid and solve_reference(given.without_model()) succeeds { succeeds }
+  claim if is_valid and solve_reference(given.without_model()) fails Unsolved(why) {
+    fails Unsolved(why)
+  }
+
+  // A model that doesn't fit is bad input, even if there's no equilibrium. Any other is kept whole.
+  claim if not is_valid { fails input.Invalid }
+  claim if succeeds {
+    match given.model {
+      none => result.model is none
+      some(own) => result.model is some(model) and has_numbers_of(model, own)
+    }
+  }
+
   // A mistake in the model is reported before any search, and the searches never see the model.
   reference = given.without_model()
   own = given.model else return solve_reference(reference)

@@ -45,6 +45,15 @@ fn main() -> u8 {
   // Unless it printed the help, a run that exits with 0 has solved the column.
   claim if result == 0 and cli.report never called { experiment.run returned _ }
 
+  // Unless output was lost, a solved run exits with 4 if its model differs, and otherwise with 0.
+  claim if result == 4 { experiment.run returned _ }
+  claim if result != 3 {
+    every experiment.run(_) returned results {
+      result
+        == if Report(results).comparison is some(compared) and not compared.agrees { 4 } else { 0 }
+    }
+  }
+
   options = cli.read<Options>(program) catch e { return cli.report(e) }
   source = io.reader_or_stdin(options.file?.path()).read_all() catch e {
     return report_error(bad_input, "{e}")

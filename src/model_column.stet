@@ -1,7 +1,7 @@
 // The column of the user's own model, once its lists are known to fit the grid.
 import json { Json }
 import ./grid { Grid }
-import ./input { Model, NonNegative, check_count, default_limit }
+import ./input { Model, NonNegative, check_count, default_limit, is_listed }
 import ./radiation { Stream }
 
 pub data ModelColumn {
@@ -32,6 +32,9 @@ pub fn Fluxes.get(self, stream: Stream) -> [F64]? {
 pub data Limits { within_k: F64 = default_limit, within_w_m2: F64 = default_limit }
 
 pub fn ModelColumn.new(given: Model, grid: Grid) -> ModelColumn {
+  claim succeeds == fits(given, grid.layer_count())
+  claim if succeeds { has_numbers_of(result, given) }
+
   layer_count = grid.layer_count()
   check_count("model.temperatures_k", given.temperatures_k.size, layer_count, "layer")
   var temperatures_k = given.temperatures_k.map(kelvin => F64(kelvin))
@@ -47,6 +50,41 @@ pub fn ModelColumn.new(given: Model, grid: Grid) -> ModelColumn {
     },
     limits: Limits { within_k: given.within_k, within_w_m2: given.within_w_m2 },
   }
+}
+
+// Each list that's given has a number for every layer, or for every edge.
+pub spec fn fits(given: Model, layer_count: Int) -> Bool {
+  given.temperatures_k.size == layer_count
+    and if given.vapor_kg_kg is some(:by_layer(amounts)) { amounts.size == layer_count }
+    and if given.solar_down_w_m2 is some(fluxes) { fluxes.size == layer_count + 1 }
+    and if given.solar_up_w_m2 is some(fluxes) { fluxes.size == layer_count + 1 }
+    and if given.infrared_down_w_m2 is some(fluxes) { fluxes.size == layer_count + 1 }
+    and if given.infrared_up_w_m2 is some(fluxes) { fluxes.size == layer_count + 1 }
+}
+
+pub spec fn has_numbers_of(model: ModelColumn, given: Model) -> Bool {
+  layer_count = given.temperatures_k.size
+  model.temperatures_k.size == layer_count + 1
+    and every layer, kelvin in given.temperatures_k { model.temperatures_k[layer] == kelvin }
+    and model.temperatures_k[layer_count] == given.surface_temperature_k
+    and match given.vapor_kg_kg {
+      none => model.vapor_kg_kg is none
+      some(profile) =>
+        model.vapor_kg_kg is some(amounts) and is_listed(profile, amounts, layer_count)
+    }
+    and are_same(model.fluxes.solar_down_w_m2, given.solar_down_w_m2)
+    and are_same(model.fluxes.solar_up_w_m2, given.solar_up_w_m2)
+    and are_same(model.fluxes.infrared_down_w_m2, given.infrared_down_w_m2)
+    and are_same(model.fluxes.infrared_up_w_m2, given.infrared_up_w_m2)
+    and model.limits.within_k == given.within_k
+    and model.limits.within_w_m2 == given.within_w_m2
+}
+
+spec fn are_same(kept: List<F64>?, given: List<NonNegative>?) -> Bool {
+  wanted = given else return kept is none
+  kept is some(fluxes)
+    and fluxes.size == wanted.size
+    and every edge, flux in fluxes { flux == wanted[edge] }
 }
 
 fn by_edge(given: List<NonNegative>?, grid: Grid, field: Str) -> List<F64>? {

@@ -19,6 +19,11 @@ pub fn Report.new(results: Results) -> Report {
     some(changed) => identical(result.response, some(Response(results.base, changed)))
   }
 
+  claim match results.model {
+    none => result.comparison is none
+    some(model) => identical(result.comparison, some(Comparison(results.base, model)))
+  }
+
   Report {
     equilibrium: Summary(results.base),
     response: results.changed.map(changed => Response(results.base, changed)),
