@@ -141,6 +141,65 @@ spec fn is_subtracted(reported: List<F64>?, given: List<F64>?, worked_out: [F64]
     }
 }
 
+// Given the equilibrium's own temperatures and fluxes, every difference is exactly 0.
+pub proof fn matches_itself(base: Equilibrium, model: ModelColumn, compared: Comparison) {
+  require Comparison(base, model) returns _, identical(compared, Comparison(base, model))
+  require identical(model.temperatures_k, base.state.temperatures_k), model.vapor_kg_kg is none
+  require are_own(model.fluxes.solar_down_w_m2, base, :solar_down)
+  require are_own(model.fluxes.solar_up_w_m2, base, :solar_up)
+  require are_own(model.fluxes.infrared_down_w_m2, base, :infrared_down)
+  require are_own(model.fluxes.infrared_up_w_m2, base, :infrared_up)
+
+  claim is_within(compared, Limits { within_k: 0.0, within_w_m2: 0.0 })
+
+  prove every kelvin in base.state.temperatures_k { kelvin - kelvin == 0.0 }
+  prove compared.surface_difference_k == 0.0
+  prove every layer in compared.layers { layer.difference_k == 0.0 }
+
+  edges = radiation_at(base.column, base.state.temperatures_k).edges
+  prove identical(with_models_vapor(base.column, model), base.column)
+  prove are_differences(compared.flux_differences, model.fluxes, edges)
+  cancels(
+    compared.flux_differences.solar_down_w_m2,
+    model.fluxes.solar_down_w_m2,
+    edges.map(flux => flux.solar_down),
+  )
+  cancels(
+    compared.flux_differences.solar_up_w_m2,
+    model.fluxes.solar_up_w_m2,
+    edges.map(flux => flux.solar_up),
+  )
+  cancels(
+    compared.flux_differences.infrared_down_w_m2,
+    model.fluxes.infrared_down_w_m2,
+    edges.map(flux => flux.infrared_down),
+  )
+  cancels(
+    compared.flux_differences.infrared_up_w_m2,
+    model.fluxes.infrared_up_w_m2,
+    edges.map(flux => flux.infrared_up),
+  )
+}
+
+proof fn cancels(reported: List<F64>?, given: List<F64>?, worked_out: [F64]) {
+  require is_subtracted(reported, given, worked_out)
+  require if given is some(fluxes) {
+    fluxes.size == worked_out.size
+      and every edge, flux in fluxes { flux.is_finite() and flux == worked_out[edge] }
+  }
+
+  claim are_small(reported, 0.0)
+}
+
+// The input only allows finite numbers.
+spec fn are_own(given: List<F64>?, base: Equilibrium, stream: Stream) -> Bool {
+  if given is some(fluxes) {
+    fluxes.size == base.flows.size and every edge, flux in fluxes {
+      flux.is_finite() and flux == base.flows[edge].radiation.get(stream)
+    }
+  }
+}
+
 fn with_models_vapor(column: Column, model: ModelColumn) -> Column {
   claim match model.vapor_kg_kg {
     none => identical(result, column)
