@@ -153,11 +153,8 @@ pub proof fn matches_itself(base: Equilibrium, model: ModelColumn, compared: Com
   claim is_within(compared, Limits { within_k: 0.0, within_w_m2: 0.0 })
 
   prove every kelvin in base.state.temperatures_k { kelvin - kelvin == 0.0 }
-  prove compared.surface_difference_k == 0.0
-  prove every layer in compared.layers { layer.difference_k == 0.0 }
 
   edges = radiation_at(base.column, base.state.temperatures_k).edges
-  prove identical(with_models_vapor(base.column, model), base.column)
   prove are_differences(compared.flux_differences, model.fluxes, edges)
   cancels(
     compared.flux_differences.solar_down_w_m2,
