@@ -23,7 +23,8 @@ whose bands are illustrative and not fitted to spectra:
     Forcing             +2.991 W/m2 at the top, +4.761 at the top of convection
     Surface warming     +2.316 K
 
-It exits with 0 for an equilibrium, 1 if there's none, 2 for bad input and 3 if output was lost.
+It exits with 0 for an equilibrium, 1 if there's none, 2 for bad input, 3 if output was lost and 4 if
+your model's column differs from the equilibrium.
 A column of 137 layers takes about 0.2 s, one of 500 about 5 s, and one of 1,000 about a minute.
 A column with `humidity` that overheats can take 25 times as long, to see whether feedback did it.
 
@@ -46,11 +47,52 @@ a list with a number from 0 to 1 for each layer, or one such number for them all
 | `change` | `{"absorber": "co2", "factor": 2}` solves again with that absorber scaled | none |
 | `tolerance_w_m2` | How closely energy has to balance at each edge. Below about 1e-10, rounding may prevent it, or below 1e-8 if a layer is within a nanokelvin of convecting | 0.001 |
 | `temperature_range_k` | `{"low": 100, "high": 373}`, each from 50 to 1000 | as shown |
+| `model` | Your own model's column, to compare with the equilibrium. See below | none |
 
 An `absorption` is `{"name": {"m2_kg": 0.1, "pressure_exponent": 0}}`, for each absorber that acts in
 the band. The exponent may be left out.
 
-## The model
+## Comparing your model
+
+With `model`, the report ends with a comparison against the column before any `change`:
+
+    Comparison with the model
+    Verdict            differs
+    Worst temperature  -4.617 K at layer 2 (limit 1)
+    Worst flux         +4.578 W/m2 in infrared up at 500.000 hPa (limit 1)
+    Model's surface    288.000 K, difference +1.340 K
+    ...
+
+That's from src/golden/models/unstable.json.
+
+**A sound model can differ from the reference.** The reference may be one of several equilibria,
+which can be tens of kelvins apart, or one that a real column would oscillate around. The run
+doesn't warn of either.
+
+| Field of `model` | Meaning | Default |
+|-|-|-|
+| `temperatures_k` | A list with one for each layer, from 50 to 1000. `temperature_range_k` doesn't judge them | required |
+| `surface_temperature_k` | The same, for the surface | required |
+| `vapor_kg_kg` | A profile. It's used exactly, even below the humidity's minimum or where it leaves a layer clear | the column's own rule, at your temperatures |
+| `solar_down_w_m2`, `solar_up_w_m2`, `infrared_down_w_m2`, `infrared_up_w_m2` | Any of your fluxes, each a list with one for each edge from the top down, none negative | none |
+| `within_k`, `within_w_m2` | Your limits, above 0 | 1 |
+
+- A **temperature difference** is yours less the equilibrium's, for each layer and the surface.
+- A **flux difference** is yours less the one that's worked out at *your* temperatures and vapor, with
+  no mixing. So it tests your radiation alone. The comparison's heating rates and net flow are also
+  those of that radiation.
+- A layer is **unstable** by as much as it's colder than air lifted from your layer or surface just
+  below, by the column's `convection`. That doesn't affect the verdict.
+- Your model **agrees**, and the run exits with 0, if no difference is larger in size than its limit,
+  before rounding. Otherwise it **differs**, and the run prints everything and exits with 4.
+- The **worst** of each kind goes by size. A tie goes to the highest in the column, and then to the
+  order of the fluxes above.
+
+In `--json`, `comparison` is null without `model`. It holds `agrees`, `surface_temperature_k`,
+`surface_difference_k`, your `layers`, the worked-out fluxes at the `edges`, and `flux_differences`,
+which has a list under the name of each flux that you gave.
+
+## The physics
 
 - **Layers** are isothermal, at the mean p of their edges' pressures. An absorber of mass fraction q
   adds an optical depth of `m2_kg` × (p / 1000 hPa)^`pressure_exponent` × q × Δp / g. Nothing scatters.
@@ -78,8 +120,9 @@ the band. The exponent may be left out.
   input. The second column is built from that input in the same way. Its search starts from the first
   equilibrium, whose own search starts cold.
 - Nothing but help is printed on standard output unless the column, and the changed one if you asked
-  for it, passed the checks below. If a run then exits with 0, it has printed the report of those
-  results and nothing else. It exits with 1 just when a column has failed to reach an equilibrium.
+  for it, passed the checks below. If a run then exits with 0 or 4, it has printed the report of
+  those results and nothing else. It exits with 1 just when a column has failed to reach an
+  equilibrium.
 - A column counts as out of range just when its search ends with a temperature outside your range.
   The decision on whether moisture feedback is to blame follows the rule in NOTES.md, and never
   blames it if the vapor is fixed.
@@ -89,8 +132,15 @@ the band. The exponent may be left out.
 - Each warming is the second equilibrium's temperature less the first's. Each forcing is the second
   column's net radiation less the first's, at the first's temperatures, and at the top or at the
   first's top of convection.
+- A `model` with a list of the wrong length is bad input, even if there's no equilibrium. With any
+  other that's read, both equilibria, or the failure to find one, are the same as without it.
+- The comparison has a difference for each layer, for the surface, and for each edge of just the
+  fluxes that you gave, as defined above. Its `agrees` is true just when all are within your limits.
+  Unless output was lost, a run with a comparison exits with 0 if it agrees, and otherwise with 4.
+- Given the equilibrium's own temperatures and fluxes, and no `vapor_kg_kg`, every difference is
+  exactly 0.
 
-**Checked on every run,** and it's proved that no result can skip the check:
+**Checked on every run,** and it's proved that no equilibrium can skip the check:
 - Energy going down and coming up agree within the tolerance, at the top and at every edge, for the
   radiation of the temperatures that are reported.
 - Every temperature is in range.
@@ -113,5 +163,10 @@ The tolerance is in W/m², so the check says little about the temperature of a n
   1e-10 W/m².
 - The message when there's no equilibrium: that it gives the cause that was found, names the right
   level, and has feedback judged at each end of the range, from where that column's search started.
+- The rest of the comparison: the worst differences, how unstable a layer is, and the temperatures,
+  vapor, heating rates and fluxes that it lists. All but the worst are checked against the
+  independent model.
+- That the numbers from `--json` are accepted as a `model` and give differences of 0, with or without
+  their vapor.
 - Reading the file and its JSON, listing the convecting regions, and laying the report out as tables
-  or JSON.
+  or JSON, including the verdict's word.

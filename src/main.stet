@@ -1,4 +1,4 @@
-// The command: reads a column's description, and prints its equilibrium.
+// The command: reads a column's description, and prints its equilibrium and any comparison.
 import cli
 import io
 import system
@@ -7,7 +7,9 @@ import ./input
 import ./report { Report }
 
 // Solves for the temperatures at which sunlight, infrared radiation and convection balance in a
-// column of air.
+// column of air. If the input has a `model`, compares it with that reference, and exits with 4 if
+// it differs. The reference may be one of several equilibria, or one that a real column would
+// oscillate around, so a sound model can differ from it.
 data Options {
   file: cli.File?,  // the column, in JSON (standard input if it's left out)
   json: Bool,       // print JSON at full precision, in place of tables

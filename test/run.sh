@@ -23,6 +23,7 @@ expect_text err 'no such file or folder'
 
 expect_exit 0 "$PROGRAM" --help
 expect_text out usage
+expect_text out oscillate
 
 project=$(dirname "$0")/..
 expect_exit 0 "$PROGRAM" "$project/examples/earth.json"
