@@ -1,10 +1,15 @@
 # Notes
 
 ## Open questions about the spec
-None.
+- Should levels that are out of order be solved, if the edges worked out from them are in order?
+  Levels of 100, 500, 400 and 900 give such edges, and so do 700 and 300, or a last level of 1100
+  over a surface at 1000. The ticket on levels doesn't list them as bad input, but rule 1 forbids
+  solving them, so they're refused.
+- May the last level be exactly at the surface pressure? Rule 1 says "strictly", so it's refused too.
 
 ## Rules that must always hold
-1. A column whose pressures aren't strictly ordered is never solved.
+1. A column whose pressures aren't strictly ordered is never solved. That goes for the levels and the
+   surface pressure that I give, as well as for the edges.
 2. I'm told of an equilibrium only if incoming and outgoing energy agree within my tolerance, at
    the top of the column and at every edge below it.
 3. If the reference's temperatures leave the range, the run says so, says whether moisture feedback
@@ -20,9 +25,17 @@ None.
    them are the same without it.
 9. Given the equilibrium's own temperatures and fluxes at full precision, every difference is
    exactly 0.
+10. Any report for a column given by levels is the same as the report for the edges worked out from
+    them.
 
 ## Other rules
 - A list of pressures that starts at the surface is refused, and not turned over.
+- A `null` for the edges, the levels or the surface pressure counts as left out.
+- A mistake in which of those three are given names one field, by the first of these that applies:
+  both lists, `pressure_levels_hpa`; neither list, `pressure_edges_hpa`; levels with no surface
+  pressure or edges with one, `surface_pressure_hpa`; an empty list of levels, `pressure_levels_hpa`.
+  Those come before any mistake in the size or the order of the pressures.
+- Levels so close together that two edges round to the same number are bad input.
 - "Out of range" means outside the input's own range, or else outside 100 K to 373 K.
 - If either the column or the changed one has no equilibrium, the run prints no profile and no
   comparison, so that a script never takes half a result for a whole one.
@@ -45,7 +58,7 @@ None.
   the run says that the temperatures didn't settle. It says the same if a layer's emission is too
   small for a float, as when its only band starts at 60,000 cm⁻¹.
 - A convecting region ends at the edges of its layers, so the top of convection is always one of the
-  given pressures.
+  edges, whether I gave them or they were worked out from my levels.
 - Changing `h2o` scales the relative humidity and its minimum, if `humidity` is given. A change that
   takes any amount over 1, or leaves a layer with no infrared absorption, is bad input.
 - A heating rate that's too large for a float, as in an opaque layer of 1e-307 hPa, is printed as
