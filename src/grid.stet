@@ -46,7 +46,11 @@ pub fn Grid.level_count(self) -> Int { @edges_hpa.size }
 // The pressure at which a level's temperature applies: a layer's middle, or the surface.
 pub fn Grid.pressure_hpa(self, level: Int) -> F64 {
   if level == @layer_count() { return @edges_hpa[level] }
-  (top, bottom) = (@edges_hpa[level], @edges_hpa[level + 1])
+  midway(@edges_hpa[level], @edges_hpa[level + 1])
+}
+
+// The mean of two pressures, even if their sum overflows.
+pub fn midway(top: F64, bottom: F64) -> F64 {
   if (top + bottom).is_finite() { (top + bottom) / 2.0 } else { top / 2.0 + bottom / 2.0 }
 }
 
