@@ -34,13 +34,15 @@ const reference_pressure_hpa = 1000.0
 // Shares that are meant to add up to 1 may round to slightly more.
 const share_rounding = 1e-12
 
+// An input that has levels goes through `pressures.by_edges` first.
 pub fn Column.new(given: Input) -> Column {
   claim if succeeds { has_settings_of(result, given) }
   claim if succeeds { has_vapor_of(result, given) }
   claim if succeeds { has_infrared_of(result.infrared_bands, given, result.grid) }
   claim if succeeds { has_solar_of(result.solar_bands, given, result.grid) }
 
-  grid = Grid(given.pressure_edges_hpa) catch e { fail invalid("pressure_edges_hpa", "{e}") }
+  edges_hpa = given.pressure_edges_hpa else panic("the edges were given or worked out")
+  grid = Grid(edges_hpa) catch e { fail invalid("pressure_edges_hpa", "{e}") }
 
   // An absorber has to fit the layers even if no band uses it.
   for name, _ in given.absorbers_kg_kg { _ = fixed_amounts(given, name, grid) }
@@ -72,7 +74,8 @@ pub fn Column.new(given: Input) -> Column {
 
 // The column has the input's pressures, sunlight, surface, convection and limits.
 pub spec fn has_settings_of(column: Column, given: Input) -> Bool {
-  identical(column.grid.edges_hpa, given.pressure_edges_hpa)
+  given.pressure_edges_hpa is some(edges_hpa)
+    and identical(column.grid.edges_hpa, edges_hpa)
     and identical(column.sunlight_w_m2, given.sunlight_w_m2)
     and identical(column.cos_zenith, given.cos_zenith)
     and identical(column.surface_albedo, given.surface_albedo)

@@ -5,6 +5,7 @@ import ./equilibrium { Equilibrium }
 import ./explain { explain }
 import ./input { Change, Input, invalid }
 import ./model_column { ModelColumn, fits, has_numbers_of }
+import ./pressures
 import ./search { State }
 
 pub data Results { base: Equilibrium, changed: Changed?, model: ModelColumn? = none }
@@ -13,13 +14,18 @@ pub data Changed { change: Change, found: Equilibrium }
 // A column has no equilibrium, and `message` says which and why.
 pub data Unsolved { message: Text }
 
-pub fn run(given: Input) -> Results {
+pub fn run(given: Input) -> Results { run_by_edges(pressures.by_edges(given)) }
+
+fn run_by_edges(given: Input) -> Results {
   // The reference is that of the input without its model, and so is any failure to find it.
   claim if succeeds {
     identical(Results { ..result, model: none }, solve_reference(given.without_model()))
   }
 
-  spec is_valid = if given.model is some(own) { fits(own, given.pressure_edges_hpa.size - 1) }
+  spec is_valid = if given.model is some(own) {
+    given.pressure_edges_hpa is some(edges_hpa) and fits(own, edges_hpa.size - 1)
+  }
+
   claim if is_valid and solve_reference(given.without_model()) succeeds { succeeds }
   claim if is_valid and solve_reference(given.without_model()) fails Unsolved(why) {
     fails Unsolved(why)

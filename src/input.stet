@@ -7,7 +7,10 @@ pub type Positive = F64 where it > 0.0, "must be above 0"
 pub type Cosine = F64 where 0.0 < it <= 1.0, "must be above 0 and at most 1"
 
 pub data Input is Json {
-  pressure_edges_hpa: List<F64>,
+  // Either the edges, or the levels and the surface pressure. `pressures.by_edges` checks that.
+  pressure_edges_hpa: List<F64>? = none,
+  pressure_levels_hpa: List<F64>? = none,
+  surface_pressure_hpa: F64? = none,
   sunlight_w_m2: NonNegative,
   cos_zenith: Cosine = 0.5,
   surface_albedo: Fraction,
@@ -81,14 +84,25 @@ pub data Invalid { message: Text }
 
 pub fn invalid(field: Str, reason: Str) -> Invalid { Invalid { message: "{field}: {reason}" } }
 
+pub fn no_pressures() -> Invalid { invalid("pressure_edges_hpa", "is needed") }
+
 pub fn parse(source: [u8]) -> Input {
   json.decode_strict<Input>(source, accepts_non_finite: false) catch e {
+    // If several fields are missing, the pressures are the ones that are named.
+    if e.cause is :missing and has_neither_list(source) { fail no_pressures() }
     fail if e.path.is_empty() {
       Invalid { message: "the input {e}" }
     } else {
       invalid(e.path, "{e.reason}")
     }
   }
+}
+
+data PressureLists is Json { pressure_edges_hpa: List<F64>?, pressure_levels_hpa: List<F64>? }
+
+fn has_neither_list(source: [u8]) -> Bool {
+  lists = json.decode<PressureLists>(source) catch _ { return false }  // One of them is malformed.
+  lists.pressure_edges_hpa is none and lists.pressure_levels_hpa is none
 }
 
 // Returns a value for each layer. `field` names the profile in a failure.

@@ -1,9 +1,34 @@
 // Works out a column's edges from the pressures at its levels.
 import ./grid { midway }
-import ./input { invalid }
+import ./input { Input, invalid, no_pressures }
 
 const levels_field = "pressure_levels_hpa"
 const surface_field = "surface_pressure_hpa"
+
+// The same input as if its pressures had been given as edges. The rest of a run sees only this.
+pub fn by_edges(given: Input) -> Input {
+  levels_hpa = given.pressure_levels_hpa else {
+    if given.pressure_edges_hpa is none { fail no_pressures() }
+    if given.surface_pressure_hpa is not none {
+      fail invalid(surface_field, "can't be given with pressure_edges_hpa")
+    }
+
+    return given
+  }
+
+  if given.pressure_edges_hpa is not none {
+    fail invalid(levels_field, "can't be given with pressure_edges_hpa")
+  }
+
+  surface_hpa =
+    given.surface_pressure_hpa else fail invalid(surface_field, "is needed with {levels_field}")
+  Input {
+    ..given,
+    pressure_edges_hpa: edges_between(levels_hpa, surface_hpa),
+    pressure_levels_hpa: none,
+    surface_pressure_hpa: none,
+  }
+}
 
 fn edges_between(levels_hpa: [F64], surface_hpa: F64) -> List<F64> {
   check_order(levels_hpa, surface_hpa)

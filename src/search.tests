@@ -158,12 +158,13 @@ test "with no feedback, uneven columns end in an equilibrium or out of range" (
   slope: Thickness,
 ) {
   var given = gray(1, 1.0), amounts = List<input.Fraction>()
-  given.pressure_edges_hpa = [0.0]
+  var edges_hpa: List<F64> = [0.0]
   for index, (thickness, amount) in layers {
-    given.pressure_edges_hpa.push(given.pressure_edges_hpa[index] + F64(thickness))
+    edges_hpa.push(edges_hpa[index] + F64(thickness))
     amounts.push(1e-4 * 10.0.powi(amount))
   }
 
+  given.pressure_edges_hpa = edges_hpa
   given.absorbers_kg_kg["gas"] = :by_layer(amounts)
   given.infrared_bands = [band(0.0, 800.0, 5.0), band(800.0, 1200.0, 10.0.powi(window))]
   given.solar_bands = [solar_band(0.5, 10.0.powi(solar))]
