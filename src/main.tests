@@ -481,3 +481,42 @@ test "profiles have a value for each level, and a model's fluxes have one more" 
       == refusal(2, "model.solar_up_w_m2: has 3 values for 4 edges")
   })
 }
+
+type Gap = Int where 1 <= it <= 200
+type Gaps = List<Gap> where 1 <= it.size <= 5
+
+test "levels give all that their edges do, in the tables and in --json" (
+  gaps_hpa: Gaps,
+  last_gap_hpa: Gap,
+  has_change: Bool,
+  has_model: Bool,
+  as_json: Bool,
+) with scenarios {
+  levels = List.filled_by(gaps_hpa.size, i => F64(gaps_hpa[..i + 1].sum()))
+  surface = F64(gaps_hpa.sum() + last_gap_hpa)
+  means = List.filled_by(levels.size - 1, i => (levels[i] + levels[i + 1]) / 2.0)
+  edges = [0.0] + means + [surface]
+
+  var source = slab.replace("0.001", json.encode(levels.map(hpa => 1e-3 + 1e-6 * hpa)))
+  if has_change {
+    source = source.replace("320,", `320, "change": {"absorber": "gas", "factor": 2},`)
+  }
+
+  if has_model {
+    temperatures = `"temperatures_k": ` + json.encode(levels.map(hpa => 200.0 + hpa / 10.0))
+    fluxes = `"infrared_up_w_m2": ` + json.encode(edges.map(hpa => 240.0 + hpa / 10.0))
+    source = with_model(source, temperatures + `, "surface_temperature_k": 400, ` + fluxes)
+  }
+
+  args = if as_json { "--json" } else { "" }
+  from_edges = source.replace("[0, 200, 500, 1000]", json.encode(edges))
+  from_levels = source.replace(
+    slab_edges,
+    `"pressure_levels_hpa": ` + json.encode(levels) + `, "surface_pressure_hpa": ` + "{surface}",
+  )
+  with_tool(() => {
+    wanted = run_command(args, input: from_edges)
+    expect wanted.exit_code == if has_model { 4 } else { 0 }
+    expect run_command(args, input: from_levels) == wanted
+  })
+}

@@ -41,7 +41,8 @@ data Model {
   gas: List<F64>,
   haze: List<F64>,
   convection: input.Convection,
-  own_vapor: List<F64>? = none,  // It takes the place of the humidities.
+  own_vapor: List<F64>? = none,   // It takes the place of the humidities.
+  levels_hpa: List<F64>? = none,  // The input has these in place of the edges.
 }
 
 const cut_cm = 700.0
@@ -73,11 +74,20 @@ fn Model.new(case: Case, is_changed: Bool) -> Model {
   }
 }
 
+// A column with a level at each of this one's middles, and the edges that follow from those.
+fn Model.by_levels(self) -> Model {
+  levels_hpa = List.filled_by(@surface(), layer => @pressure(layer))
+  means_hpa = List.filled_by(@surface() - 1, i => (levels_hpa[i] + levels_hpa[i + 1]) / 2.0)
+  Model { ..self, edges_hpa: [0.0] + means_hpa + [@edges_hpa[@surface()]], levels_hpa }
+}
+
 fn by_layer(values: [F64]) -> input.Profile { :by_layer(values.map(v => input.Fraction(v))) }
 
 fn Model.input(self, changed: Absorber) -> Input {
   Input {
-    pressure_edges_hpa: @edges_hpa,
+    pressure_edges_hpa: if @levels_hpa is none { @edges_hpa } else { none },
+    pressure_levels_hpa: @levels_hpa,
+    surface_pressure_hpa: if @levels_hpa is none { none } else { @edges_hpa[@surface()] },
     sunlight_w_m2: @sunlight,
     cos_zenith: @cos_zenith,
     surface_albedo: @albedo,
@@ -294,9 +304,13 @@ fn Model.compare(self, steady: Steady, summary: Summary) {
   }
 }
 
-fn Case.compare(self) {
-  base = Model(self, is_changed: false)
-  changed = Model(self, is_changed: true)
+fn Case.compare(self, by_levels: Bool = false) {
+  var base = Model(self, is_changed: false), changed = Model(self, is_changed: true)
+  if by_levels {
+    base = base.by_levels()
+    changed = changed.by_levels()
+  }
+
   report = Report(experiment.run(base.input(@changed)))
   response = report.response else panic("a change was asked for")
 
@@ -316,6 +330,11 @@ fn Case.compare(self) {
 test "a run agrees with the plain model, before and after the change" (case: Case) {
   set_time_limit(120s)
   case.compare()
+}
+
+test "so does a run that's given levels" (case: Case) {
+  set_time_limit(120s)
+  case.compare(by_levels: true)
 }
 
 test "so does a warm, humid column, with each kind of convection and each absorber changed" {

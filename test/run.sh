@@ -71,6 +71,14 @@ expect_exit 0 "$PROGRAM" fine.json
 expect_text out 'to 1000.000 hPa'
 [ "$(grep -cE '^ *[0-9]+ .* (radiative|convective) ' out)" = 250 ] || { echo "a layer has no label"; exit 1; }
 
+# Levels at the middles of those layers give the same edges.
+mv out by_edges
+sed "s/\"pressure_edges_hpa.*/\"pressure_levels_hpa\": [$(seq -s, 2 4 998)], \"surface_pressure_hpa\": 1000,/" \
+  fine.json > levels.json
+expect_text levels.json pressure_levels_hpa
+expect_exit 0 "$PROGRAM" levels.json
+diff by_edges out
+
 # In an isothermal model, the infrared that goes up is the surface's 221.499 W/m2 at every edge.
 gray_column "\"moist\", \"model\": {
   \"temperatures_k\": [$(seq 250 | sed 's/.*/250/' | paste -sd, -)],
