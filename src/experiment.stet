@@ -5,7 +5,7 @@ import ./equilibrium { Equilibrium }
 import ./explain { explain }
 import ./input { Change, Input, invalid }
 import ./model_column { ModelColumn, fits, has_numbers_of }
-import ./pressures
+import ./pressures { are_edges_of, are_in_order, by_edges, with_edges }
 import ./search { State }
 
 pub data Results { base: Equilibrium, changed: Changed?, model: ModelColumn? = none }
@@ -14,7 +14,39 @@ pub data Changed { change: Change, found: Equilibrium }
 // A column has no equilibrium, and `message` says which and why.
 pub data Unsolved { message: Text }
 
-pub fn run(given: Input) -> Results { run_by_edges(pressures.by_edges(given)) }
+pub fn run(given: Input) -> Results {
+  // A mistake in which pressures are given, or in the levels, is bad input.
+  claim if by_edges(given) fails _ { fails input.Invalid }
+
+  // Otherwise the run is that of the edges, and so is any failure.
+  claim if succeeds { identical(result, run_by_edges(by_edges(given))) }
+  claim if by_edges(given) succeeds and run_by_edges(by_edges(given)) succeeds { succeeds }
+  claim if by_edges(given) succeeds and run_by_edges(by_edges(given)) fails Unsolved(why) {
+    fails Unsolved(why)
+  }
+
+  claim if by_edges(given) succeeds and run_by_edges(by_edges(given)) fails input.Invalid(why) {
+    fails input.Invalid(why)
+  }
+
+  // Nothing is solved with a level that's out of order, or that isn't above the surface.
+  claim if succeeds and given.pressure_levels_hpa is some(levels) {
+    given.surface_pressure_hpa is some(surface) and are_in_order(levels, surface)
+  }
+
+  run_by_edges(by_edges(given))
+}
+
+// Whoever works the edges out by hand gets the results that the levels gave.
+pub proof fn levels_match_their_edges(given: Input, edges: List<F64>) {
+  require given.pressure_levels_hpa is some(levels)
+    and given.surface_pressure_hpa is some(surface)
+    and are_edges_of(edges, levels, surface)
+  require run(given) returns _
+
+  claim run(with_edges(given, edges)) succeeds
+  claim identical(run(with_edges(given, edges)), run(given))
+}
 
 fn run_by_edges(given: Input) -> Results {
   // The reference is that of the input without its model, and so is any failure to find it.

@@ -7,6 +7,23 @@ const surface_field = "surface_pressure_hpa"
 
 // The same input as if its pressures had been given as edges. The rest of a run sees only this.
 pub fn by_edges(given: Input) -> Input {
+  claim succeeds
+    == match (given.pressure_edges_hpa, given.pressure_levels_hpa, given.surface_pressure_hpa) {
+      (some(_), none, none) => true
+      (none, some(levels), some(surface)) =>
+        are_in_order(levels, surface) and has_room(levels, surface)
+      else => false
+    }
+
+  // An input that has edges is left as it is, and one that has levels gets nothing but its edges.
+  claim if succeeds and given.pressure_levels_hpa is none { identical(result, given) }
+  claim if succeeds and given.pressure_levels_hpa is some(levels) {
+    given.surface_pressure_hpa is some(surface)
+      and result.pressure_edges_hpa is some(edges)
+      and are_edges_of(edges, levels, surface)
+      and identical(result, with_edges(given, edges))
+  }
+
   levels_hpa = given.pressure_levels_hpa else {
     if given.pressure_edges_hpa is none { fail no_pressures() }
     if given.surface_pressure_hpa is not none {
@@ -30,7 +47,52 @@ pub fn by_edges(given: Input) -> Input {
   }
 }
 
+// The input that has these edges in place of its own pressures.
+pub spec fn with_edges(given: Input, edges: List<F64>) -> Input {
+  Input {
+    ..given,
+    pressure_edges_hpa: edges,
+    pressure_levels_hpa: none,
+    surface_pressure_hpa: none,
+  }
+}
+
+// The pressure rises strictly from 0, through each level, to the surface.
+pub spec fn are_in_order(levels: [F64], surface: F64) -> Bool {
+  levels.size > 0
+    and every level in levels { level > 0.0 }
+    and every i in 1..levels.size { levels[i - 1] < levels[i] }
+    and levels[levels.size - 1] < surface
+}
+
+// Every layer has some thickness, after rounding.
+spec fn has_room(levels: [F64], surface: F64) -> Bool {
+  every i in 0..levels.size {
+    edge_at(levels, surface, i) < edge_at(levels, surface, i + 1)
+  }
+}
+
+pub spec fn are_edges_of(edges: [F64], levels: [F64], surface: F64) -> Bool {
+  edges.size == levels.size + 1
+    and every i, edge in edges { identical(edge, edge_at(levels, surface, i)) }
+}
+
+// README.md's rule for an edge.
+spec fn edge_at(levels: [F64], surface: F64, edge: Int) -> F64 {
+  above = levels.get(edge - 1) else return 0.0
+  below = levels.get(edge) else return surface
+  if (above + below).is_finite() { (above + below) / 2.0 } else { above / 2.0 + below / 2.0 }
+}
+
 fn edges_between(levels_hpa: [F64], surface_hpa: F64) -> List<F64> {
+  claim succeeds == (are_in_order(levels_hpa, surface_hpa) and has_room(levels_hpa, surface_hpa))
+  claim if succeeds { are_edges_of(result, levels_hpa, surface_hpa) }
+
+  // No level ends up in another's layer. The prover can't bound the mean of floats of any size.
+  tested claim if succeeds {
+    every i, level in levels_hpa { result[i] <= level <= result[i + 1] }
+  }
+
   check_order(levels_hpa, surface_hpa)
 
   var edges_hpa: List<F64> = [0.0]
@@ -51,6 +113,8 @@ fn edges_between(levels_hpa: [F64], surface_hpa: F64) -> List<F64> {
 
 // It isn't enough to check the edges, since levels that are out of order can have means that rise.
 fn check_order(levels_hpa: [F64], surface_hpa: F64) {
+  claim succeeds == are_in_order(levels_hpa, surface_hpa)
+
   last_hpa = levels_hpa.last() else fail invalid(levels_field, "needs at least one pressure")
   for i, level_hpa in levels_hpa {
     if not (level_hpa > 0.0) { fail invalid("{levels_field}[{i}]", "must be above 0") }
