@@ -35,7 +35,8 @@ a list with a number from 0 to 1 for each layer, or one such number for them all
 
 | Field | Meaning | Default |
 |-|-|-|
-| `pressure_edges_hpa` | The edges of the layers, strictly rising from the top to the surface | required |
+| `pressure_edges_hpa` | The edges of the layers, strictly rising from the top to the surface | required, unless you give levels |
+| `pressure_levels_hpa`, `surface_pressure_hpa` | Together, in place of the edges: a pressure for each layer, and the surface's. See below | none |
 | `sunlight_w_m2` | Sunlight on a horizontal surface at the top | required |
 | `cos_zenith` | The slant of the sun's beam. It doesn't scale the sunlight | 0.5 |
 | `surface_albedo` | The share of sunlight that the surface reflects | required |
@@ -51,6 +52,22 @@ a list with a number from 0 to 1 for each layer, or one such number for them all
 
 An `absorption` is `{"name": {"m2_kg": 0.1, "pressure_exponent": 0}}`, for each absorber that acts in
 the band. The exponent may be left out.
+
+## Giving levels in place of edges
+
+    "pressure_levels_hpa": [100, 300, 700],
+    "surface_pressure_hpa": 1000,
+
+The top edge is then 0, the edge between two layers is the mean of their levels, and the bottom edge
+is the surface pressure. Here that's 0, 200, 500 and 1000, and the run goes as if you had given those.
+Profiles have a value for each level, and a model's fluxes have one more.
+
+The levels have to be above 0 and rise strictly from the top down, and the surface pressure has to be
+more than the last of them. That's so even where levels out of order would give edges that are in order.
+
+**A layer's pressure can differ from the level that you gave.** It's still the mean of the layer's
+edges, which is 100, 350 and 750 here, and that's where its temperature applies, and your model's
+too. If you know your model's edges, it's better compared by those.
 
 ## Comparing your model
 
@@ -112,9 +129,14 @@ which has a list under the name of each flux that you gave.
 ## How far to trust it
 
 **Proved,** for every input:
-- A list of pressures passes its check just when it has two or more, starts at 0 or above and rises
+- A list of edges passes its check just when it has two or more, starts at 0 or above and rises
   strictly. No column is solved on any other.
-- The column that's solved has your pressures, sunlight, surface, humidity, convection, tolerance,
+- Any choice of pressures but the edges alone, or the levels with a surface pressure, is bad input.
+  Levels pass their check just when there's one or more, the pressure rises strictly from 0 through
+  them to the surface, and rounding leaves each layer some thickness.
+- The edges of a column that's given by levels follow the rule above, and any results that it gets are
+  identical to those for the same input with these edges. An input that has edges is left as it is.
+- The column that's solved has your edges, sunlight, surface, humidity, convection, tolerance,
   range and bands. Its optical depths follow the formula above, and the rest of the spectrum is clear.
 - A change multiplies the absorber that it names by your factor, and alters nothing else in the
   input. The second column is built from that input in the same way. Its search starts from the first
@@ -168,5 +190,6 @@ The tolerance is in W/m², so the check says little about the temperature of a n
   independent model.
 - That the numbers from `--json` are accepted as a `model` and give differences of 0, with or without
   their vapor.
+- That each of your levels lies in its own layer, and which field a mistake in the pressures names.
 - Reading the file and its JSON, listing the convecting regions, and laying the report out as tables
   or JSON, including the verdict's word.
