@@ -23,8 +23,8 @@ whose bands are illustrative and not fitted to spectra:
     Forcing             +2.991 W/m2 at the top, +4.761 at the top of convection
     Surface warming     +2.316 K
 
-It exits with 0 for an equilibrium, 1 if there's none, 2 for bad input, 3 if output was lost and 4 if
-your model's column differs from the equilibrium.
+It exits with 0 for an equilibrium, 1 if none was found, 2 for bad input, 3 if output was lost and 4
+if your model's column differs from the equilibrium.
 A column of 137 layers takes about 0.2 s, one of 500 about 5 s, and one of 1,000 about a minute.
 A column with `humidity` that overheats can take 25 times as long, to see whether feedback did it.
 
@@ -129,13 +129,13 @@ which has a list under the name of each flux that you gave.
 ## How far to trust it
 
 **Proved,** for every input:
-- A list of edges passes its check just when it has two or more, starts at 0 or above and rises
-  strictly. No column is solved on any other.
-- Any choice of pressures but the edges alone, or the levels with a surface pressure, is bad input.
+- Edges pass their check just when there are two or more, starting at 0 or above and rising strictly.
+  No column is solved on any others.
+- You have to give either the edges alone, or levels and a surface pressure. Anything else is bad input.
   Levels pass their check just when there's one or more, the pressure rises strictly from 0 through
   them to the surface, and rounding leaves each layer some thickness.
-- The edges of a column that's given by levels follow the rule above, and any results that it gets are
-  identical to those for the same input with these edges. An input that has edges is left as it is.
+- Levels are turned into edges by the rule above, and any results are just what you'd get by giving
+  those edges yourself. An input that has edges is left as it is.
 - The column that's solved has your edges, sunlight, surface, humidity, convection, tolerance,
   range and bands. Its optical depths follow the formula above, and the rest of the spectrum is clear.
 - A change multiplies the absorber that it names by your factor, and alters nothing else in the
@@ -143,34 +143,36 @@ which has a list under the name of each flux that you gave.
   equilibrium, whose own search starts cold.
 - Nothing but help is printed on standard output unless the column, and the changed one if you asked
   for it, passed the checks below. If a run then exits with 0 or 4, it has printed the report of
-  those results and nothing else. It exits with 1 just when a column has failed to reach an
-  equilibrium.
+  those results and nothing else.
 - A column counts as out of range just when its search ends with a temperature outside your range.
-  The decision on whether moisture feedback is to blame follows the rule in NOTES.md, and never
-  blames it if the vapor is fixed.
+- Moisture feedback is judged to have made a column too hot, or too cold, just when holding its vapor
+  at one of the amounts in NOTES.md prevents that. It's never blamed without `humidity`.
 - The report has the temperatures and the flows that were checked, and one label for each layer,
   which is convective just when the layer is mixed with a neighbor. The top of convection is the top
   of the mixing that reaches the surface.
 - Each warming is the second equilibrium's temperature less the first's. Each forcing is the second
   column's net radiation less the first's, at the first's temperatures, and at the top or at the
   first's top of convection.
-- A `model` with a list of the wrong length is bad input, even if there's no equilibrium. With any
-  other that's read, both equilibria, or the failure to find one, are the same as without it.
+- A `model` with a list of the wrong length is bad input, even if there's no equilibrium. A valid
+  `model` alters neither equilibrium, nor a failure to find one.
 - The comparison has a difference for each layer, for the surface, and for each edge of just the
   fluxes that you gave, as defined above. Its `agrees` is true just when all are within your limits.
-  Unless output was lost, a run with a comparison exits with 0 if it agrees, and otherwise with 4.
+  Unless it exits with 3, a run with a comparison exits with 0 if it agrees, and otherwise with 4.
 - Given the equilibrium's own temperatures and fluxes, and no `vapor_kg_kg`, every difference is
   exactly 0.
 
 **Checked on every run,** and it's proved that no equilibrium can skip the check:
 - Energy going down and coming up agree within the tolerance, at the top and at every edge, for the
-  radiation of the temperatures that are reported.
+  radiation of the temperatures that are reported. Inside a convecting region, the convective flow is
+  taken to be whatever radiation leaves over, so it's the region as a whole that's checked.
 - Every temperature is in range.
 - No layer is unstable, and mixed layers are on the slope of rising air. Convection carries heat only
   upward, and only where there's mixing.
 
 The proofs are about runs that finish, and don't rule out a panic. They take the physics and the
 search as given, so they'd hold with a wrong formula for a flux, or a search that always gave up.
+**So "no equilibrium" doesn't prove that there's none.** The search is known to give up on some humid
+columns of over 100 layers that have one (see REVIEWS.md).
 The tolerance is in W/m², so the check says little about the temperature of a nearly clear layer.
 
 **Only tested:**
@@ -183,6 +185,8 @@ The tolerance is in W/m², so the check says little about the temperature of a n
   one it finds if there are several.
 - That the search goes as far as rounding allows, in thin layers too. Gray columns are held to
   1e-10 W/m².
+- That a failure gets the right exit code: 1 if no equilibrium was found, 2 for bad input and 3 for
+  lost output.
 - The message when there's no equilibrium: that it gives the cause that was found, names the right
   level, and has feedback judged at each end of the range, from where that column's search started.
 - The rest of the comparison: the worst differences, how unstable a layer is, and the temperatures,
