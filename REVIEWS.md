@@ -1,5 +1,76 @@
 # Reviews
 
+## 2027-01-08, at d0d0768
+
+The code hasn't changed since the review below, and its bug is still open.
+
+### Bug: a `change` to a small humid column is told "no equilibrium", though it has one
+
+    tmp/main <<'END'
+    {"pressure_edges_hpa": [0, 1, 10, 100, 1000],
+     "sunlight_w_m2": 340, "surface_albedo": 0.3,
+     "humidity": {"relative": 0.5},
+     "absorbers_kg_kg": {"co2": 6e-4, "haze": 1e-6},
+     "infrared_bands": [
+       {"to_cm": 200, "absorption": {"h2o": {"m2_kg": 0.1, "pressure_exponent": 1}}},
+       {"from_cm": 1250, "absorption": {"co2": {"m2_kg": 0.02, "pressure_exponent": 1}}}],
+     "solar_bands": [{"share": 0.02, "absorption": {"haze": {"m2_kg": 100}}}],
+     "change": {"absorber": "haze", "factor": 0.5}}
+    END
+
+**What the program did.** It printed neither profile, exited with 1, and said
+`no equilibrium with haze x 0.5: the search ended before the temperatures settled`. In steps of 0.01
+up to 1, factors of 0.46, 0.48 to 0.5, 0.61 and 0.62 fail, and the rest work. It also fails with
+`"off"` or `"moist"` convection.
+
+**The right answer.** A response in which the surface goes from 255.145 to 255.128 K, and layer 1 from
+293.720 to 248.654 K. The program gives that second profile itself, with `haze` at 5e-7 and no
+`change`. A separate time-marching model also settles there, going on from the first equilibrium.
+NOTES.md allows this message for a search that oscillates, "as it can when vapor absorbs much
+sunlight". But this vapor absorbs none, and the column is stable, so I count it as a bug.
+
+**It isn't the bug below.** That one goes away with a longer search, and README.md warns only of
+columns of over 100 layers. This one has four. Of 200,000 random two-band columns with a haze and a
+`change`, 32 of 4 to 16 layers failed this way. A scratch build with 15 times as many steps failed on
+all 32 too. Each changed column was solved when it was given directly, and the separate model agreed
+to 2e-6 K. Earth's example didn't fail this way in any variant that I tried.
+
+### For the owner to decide
+
+These follow README.md or NOTES.md, but could hurt a user.
+- **A dry column whose equilibrium is in range can be called out of range,** if the search dips below
+  20 K on its way. This one gets `the surface falls below 100 K`, which is the message for a final
+  temperature too. The separate model settles with the surface at 107.061 K and the air from 231 to
+  330 K. I only saw this where next to no sunlight is absorbed by the ground.
+
+      {"pressure_edges_hpa": [0, 50, 100, 150, 200, 250, 300, 350, 400, 450, 500,
+         550, 600, 650, 700, 750, 800, 850, 900, 950, 1000],
+       "sunlight_w_m2": 100, "surface_albedo": 0.3, "absorbers_kg_kg": {"smoke": 1e-3},
+       "infrared_bands": [{"from_cm": 1250, "absorption": {"smoke": {"m2_kg": 10}}}],
+       "solar_bands": [{"share": 1, "absorption": {"smoke": {"m2_kg": 1}}}]}
+
+- **One relative humidity for a column with a high top makes pure steam, with no warning.** Give
+  examples/earth.json `"relative": 0.5`, and two more layers with edges at 0.1 and 1 hPa and 3e-6 of
+  `o3`. Both get 1 kg/kg of vapor, which shows only in the layers' own rows.
+- **Where vapor absorbs sunlight, "didn't settle" doesn't always mean that the column oscillates.** Of
+  nine such columns that got the message, the separate model settled in three, of 20 to 40 layers.
+
+### Tried, with no other bug found
+
+- 160,000 random columns of 1 to 60 layers over surfaces from 6 to 92,000 hPa, with clouds, ozone and
+  every kind of convection. None panicked, and 100,000 were run with a tolerance of 1e-9 W/m², which
+  every search that settled in range met. Among the other 60,000, those with no `humidity` got the
+  same answer by a `change` as directly.
+- 5,000 dry columns of 40 to 200 layers, with optical depths up to 100,000, and 100,000 variants of
+  Earth's example with a `change`. None failed to settle.
+- Which equilibrium is chosen when there's convection, before and after a `change`. In 1,075 of 1,200
+  variants of Earth's example the separate model agreed to 0.01 K. In the rest I stopped it unsettled.
+- The tables of layers, flows and warming against `--json`, in 1,179 reports.
+- Wrong forms of `convection`, nulls, percentages, a byte order mark, UTF-16, no sunlight, extreme
+  pressures, bands and lapse rates, and fill values such as 9.97e36 among a model's fluxes. A lone
+  band 1e-7 cm⁻¹ wide didn't settle, which I don't count, since one of 0.001 cm⁻¹ did.
+- 30,000 infrared bands took 6 s for 16 layers and a `change`.
+
 ## 2027-01-07, at 93cd41e
 
 ### Bug: a humid column on a fine grid is told "no equilibrium", though it has one
