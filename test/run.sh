@@ -87,3 +87,21 @@ gray_column "\"moist\", \"model\": {
 }" > fine.json
 expect_exit 4 "$PROGRAM" fine.json
 expect_text out '+128.501 W/m2 in infrared up at 1000.000 hPa'
+
+# Humid columns of 160 and 120 levels, whose upper layers turn to steam one after another.
+fine=$project/src/golden/fine
+for name in convecting still; do
+  expect_exit 0 "$PROGRAM" "$fine/$name.json"
+  diff "$fine/$name.txt" out
+done
+
+sed 's/"sunlight_w_m2": 260/"sunlight_w_m2": 340/' "$fine/still.json" > sunny.json
+expect_exit 1 "$PROGRAM" sunny.json
+expect_text err 'moisture feedback drives temperatures out of range'
+[ ! -s out ] || { echo "a fine runaway printed a profile"; exit 1; }
+
+sed 's/{"co2": 0.0006}/{"co2": 0.0003}, "change": {"absorber": "co2", "factor": 2}/' \
+  "$fine/still.json" > doubled.json
+expect_exit 0 "$PROGRAM" doubled.json
+expect_text out 'Surface             345.184 K'
+expect_text out 'Surface             369.519 K'
