@@ -24,7 +24,11 @@ const settled_k = 1e-7
 const largest_change = 0.05
 
 const least_damping = 1e-12
-const max_attempts = 2000
+
+// Humid layers can turn to steam one after another, and each takes up to about 25 attempts at a
+// step.
+const base_attempts = 2000
+const attempts_per_layer = 50
 
 // Each gains about six digits, which is how good the derivatives are.
 const finishing_steps = 2
@@ -43,7 +47,7 @@ pub fn search(column: Column, start: State) -> Outcome {
   }
 
   var state = start, budget = LinearBudget(column, start.temperatures_k), damping = 1.0
-  for _ in 0..max_attempts {
+  for _ in 0..base_attempts + attempts_per_layer * column.grid.layer_count() {
     if budget.step(damping, state.mixed) is some(step) and is_small(step.warming_k, state) {
       state.advance(column, step)
       if not state.is_in_bounds() { return :escaped(state) }
