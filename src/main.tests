@@ -188,6 +188,24 @@ test "a column that keeps oscillating isn't called an equilibrium" with scenario
   })
 }
 
+const settling_files = embed "golden/settling/"
+
+fn settling_file(name: Str) -> Text { file_in(settling_files, name) }
+
+test "a change that takes a layer just out of pure steam gets both profiles" with scenarios {
+  with_tool(() => {
+    source = settling_file("halved_haze.json")
+    halved = run_command("", input: source)
+    expect halved.exit_code == 0 and halved.stdout == settling_file("halved_haze.txt")
+    for other in [
+      `"factor": 0.46}, "convection": "off"`,
+      `"factor": 0.61}, "convection": "moist"`,
+    ] {
+      expect run_edited(source, `"factor": 0.5}`, other).exit_code == 0
+    }
+  })
+}
+
 const close_model = `"temperatures_k": [223.5, 240, 271.5], "surface_temperature_k": 286.5`
 
 fn with_model(source: Str, fields: Str) -> Text {
