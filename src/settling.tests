@@ -1,0 +1,82 @@
+// Compares the search with what it stands for: a column that warms or cools in short, even steps of
+// time until it stops changing. The two share the radiation, which model.tests checks, so that the
+// columns here can be ones that are hard to search. Convection is off.
+import ./change
+import ./column { Column }
+import ./experiment
+import ./input { Absorption, Change, Humidity, InfraredBand, Input, SolarBand }
+import ./radiation { radiation_at }
+import ./samples { absorbing }
+
+// The share of its temperature by which a level warms in one step, if it absorbs and doesn't emit.
+const pace = 0.025
+
+fn march(given: Input, start: [F64]) -> List<F64> {
+  column = Column(given)
+  var temperatures = copy start
+  for _ in 0..100_000 {
+    imbalances = radiation_at(column, temperatures).levels.map(budget => {
+      absorbed = budget.solar_absorbed + budget.infrared_absorbed
+      (absorbed - budget.emitted) / (absorbed + budget.emitted)
+    })
+
+    if imbalances.all(imbalance => imbalance.abs() < 1e-8) { return temperatures }
+    for level, imbalance in imbalances { temperatures[level] *= 1.0 + pace * imbalance }
+  }
+
+  panic("the column didn't settle")
+}
+
+// A run gives the temperatures at which its columns settle, unless one of those is out of range.
+fn compare_with_march(given: Input) {
+  var marched: List<List<F64>> = [
+    march(given, List.filled(Column(given).grid.level_count(), 100.0)),
+  ]
+  if given.change is some(wanted) { marched.push(march(change.apply(given, wanted), marched[0])) }
+
+  results = experiment.run(given) catch experiment.Unsolved(unsolved) {
+    range = given.temperature_range_k
+    expect unsolved.message.contains("out of range")
+    expect marched.any(levels => levels.any(kelvin => not (range.low <= kelvin <= range.high)))
+    return
+  }
+
+  expect_near(results.base.state.temperatures_k, marched[0])
+  if results.changed is some(changed) {
+    expect_near(changed.found.state.temperatures_k, marched[1])
+  }
+}
+
+fn expect_near(found: [F64], marched: [F64]) {
+  for level, kelvin in found { expect kelvin.is_near(marched[level], 0.01) }
+}
+
+type Tenths = Int where 0 <= it <= 10
+
+fn broadened(name: Str, m2_kg: input.NonNegative) -> Map<Text, Absorption> {
+  Map.of_pairs([("{name}", Absorption { m2_kg, pressure_exponent: 1.0 })])
+}
+
+test "a steamy layer whose haze is thinned gets the equilibrium that it settles at" (
+  sun: Tenths,
+  humidity: Tenths,
+  top: Tenths,
+) {
+  set_time_limit(120s)
+  for percent in 30..80 by 4 {
+    compare_with_march(Input {
+      pressure_edges_hpa: [0.0, 0.8 + 0.04 * F64(top), 10.0, 100.0, 1000.0],
+      sunlight_w_m2: 320.0 + 4.0 * F64(sun),
+      surface_albedo: 0.3,
+      humidity: Humidity { relative: :uniform(0.4 + 0.02 * F64(humidity)) },
+      absorbers_kg_kg: Map.of_pairs([("co2", :uniform(6e-4)), ("haze", :uniform(1e-6))]),
+      infrared_bands: [
+        InfraredBand { to_cm: 200.0, absorption: broadened("h2o", 0.1) },
+        InfraredBand { from_cm: 1250.0, to_cm: none, absorption: broadened("co2", 0.02) },
+      ],
+      solar_bands: [SolarBand { share: 0.02, absorption: absorbing("haze", 100.0) }],
+      convection: :off,
+      change: Change { absorber: "haze", factor: 0.01 * F64(percent) },
+    })
+  }
+}
