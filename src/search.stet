@@ -3,6 +3,7 @@
 // real column would go, and so passes by any unstable balance.
 //
 // The search only proposes. equilibrium.stet decides whether the result may be called one.
+import math
 import ./column { Column }
 import ./input
 import ./lapse
@@ -47,7 +48,8 @@ pub fn search(column: Column, start: State) -> Outcome {
   }
 
   var state = start, budget = LinearBudget(column, start.temperatures_k), damping = 1.0
-  for _ in 0..base_attempts + attempts_per_layer * column.grid.layer_count() {
+  var last_warming_k = List.filled(column.grid.level_count(), 0.0)
+  for attempt in 0..base_attempts + attempts_per_layer * column.grid.layer_count() {
     if budget.step(damping, state.mixed) is some(step) and is_small(step.warming_k, state) {
       state.advance(column, step)
       if not state.is_in_bounds() { return :escaped(state) }
@@ -59,7 +61,12 @@ pub fn search(column: Column, start: State) -> Outcome {
       }
 
       budget = LinearBudget(column, state.temperatures_k)
-      damping = max(damping / 2.0, least_damping)
+
+      // Where the budget has a kink, as at pure steam, steps can jump to and fro across a balance
+      // for ever. So once the search is taking long, turning back shortens them.
+      is_jumping = attempt >= base_attempts and math.dot(last_warming_k, step.warming_k) < 0.0
+      damping = if is_jumping { damping * 4.0 } else { max(damping / 2.0, least_damping) }
+      last_warming_k = step.warming_k
     } else {
       damping *= 4.0
     }
