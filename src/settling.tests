@@ -80,3 +80,33 @@ test "a steamy layer whose haze is thinned gets the equilibrium that it settles 
     })
   }
 }
+
+// Vapor that absorbs sunlight shades the air below it, which can set the column swinging.
+fn swinging(sunlight_w_m2: input.NonNegative) -> Input {
+  Input {
+    pressure_edges_hpa: List.filled_by(
+      27,
+      edge => 0.0213 * (1000.0 / 0.0213).pow(F64(edge) / 26.0),
+    ),
+    sunlight_w_m2,
+    cos_zenith: 0.83,
+    surface_albedo: 0.3,
+    humidity: Humidity { relative: :uniform(0.95) },
+    absorbers_kg_kg: Map.of_pairs([("co2", :uniform(6e-4)), ("haze", :uniform(7.5e-6))]),
+    infrared_bands: [
+      InfraredBand { to_cm: 1116.0, absorption: broadened("co2", 19.0) },
+      InfraredBand { from_cm: 1270.0, to_cm: none, absorption: broadened("h2o", 3700.0) },
+    ],
+    solar_bands: [
+      SolarBand { share: 0.69, absorption: broadened("h2o", 1.24) },
+      SolarBand { share: 0.093, absorption: broadened("haze", 16.0) },
+    ],
+    convection: :off,
+    temperature_range_k: input.TemperatureRange { high: 400.0 },
+  }
+}
+
+test "a column whose swings die away gets the equilibrium that it settles at" {
+  set_time_limit(120s)
+  compare_with_march(swinging(each(257.0, 258.0)))
+}
