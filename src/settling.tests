@@ -110,3 +110,11 @@ test "a column whose swings die away gets the equilibrium that it settles at" {
   set_time_limit(120s)
   compare_with_march(swinging(each(257.0, 258.0)))
 }
+
+// It can have several, and the search doesn't always land on the march's (see README.md).
+test "across a span of sunlight, a swinging column that settles in range gets an equilibrium" {
+  set_time_limit(120s)
+  given = swinging(F64(each(245..=266)))
+  expect march(given, List.filled(27, 100.0)).all(kelvin => 100.0 <= kelvin <= 400.0)
+  expect experiment.run(given) succeeds
+}
