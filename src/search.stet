@@ -21,15 +21,22 @@ pub const hottest_k = 2000.0
 const start_k = 100.0
 const settled_k = 1e-7
 
-// No step may change a temperature by more than this share of itself.
-const largest_change = 0.05
-
 const least_damping = 1e-12
 
-// Humid layers can turn to steam one after another, and each takes up to about 25 attempts at a
-// step.
-const base_attempts = 2000
+// Nearly every column settles within this many attempts at a step.
+const usual_attempts = 2000
+
+// But humid layers can turn to steam one after another, and each has taken up to about 25.
 const attempts_per_layer = 50
+
+// No step may change a temperature by more than `largest_change` of itself.
+data Pace { largest_change: F64, least_damping: F64, attempts: Int }
+
+const quick = Pace { largest_change: 0.05, least_damping, attempts: usual_attempts }
+
+// Quick steps can keep up a swing that would die away in a real column. These are short enough, in
+// time too, to follow it.
+const careful = Pace { largest_change: 0.002, least_damping: 4.0, attempts: 20_000 }
 
 // Each gains about six digits, which is how good the derivatives are.
 const finishing_steps = 2
@@ -47,10 +54,16 @@ pub fn search(column: Column, start: State) -> Outcome {
     any kelvin in state.temperatures_k { input.RangeEnd.of(kelvin) is none }
   }
 
+  attempts = quick.attempts + attempts_per_layer * column.grid.layer_count()
+  outcome = follow(column, start, Pace { ..quick, attempts })
+  if outcome is :unsettled { follow(column, start, careful) } else { outcome }
+}
+
+fn follow(column: Column, start: State, pace: Pace) -> Outcome {
   var state = start, budget = LinearBudget(column, start.temperatures_k), damping = 1.0
   var last_warming_k = List.filled(column.grid.level_count(), 0.0)
-  for attempt in 0..base_attempts + attempts_per_layer * column.grid.layer_count() {
-    if budget.step(damping, state.mixed) is some(step) and is_small(step.warming_k, state) {
+  for attempt in 0..pace.attempts {
+    if budget.step(damping, state.mixed) is some(step) and is_small(step.warming_k, state, pace) {
       state.advance(column, step)
       if not state.is_in_bounds() { return :escaped(state) }
 
@@ -64,8 +77,8 @@ pub fn search(column: Column, start: State) -> Outcome {
 
       // Where the budget has a kink, as at pure steam, steps can jump to and fro across a balance
       // for ever. So once the search is taking long, turning back shortens them.
-      is_jumping = attempt >= base_attempts and math.dot(last_warming_k, step.warming_k) < 0.0
-      damping = if is_jumping { damping * 4.0 } else { max(damping / 2.0, least_damping) }
+      is_jumping = attempt >= usual_attempts and math.dot(last_warming_k, step.warming_k) < 0.0
+      damping = if is_jumping { damping * 4.0 } else { max(damping / 2.0, pace.least_damping) }
       last_warming_k = step.warming_k
     } else {
       damping *= 4.0
@@ -80,7 +93,7 @@ pub fn search(column: Column, start: State) -> Outcome {
 fn State.finish(edit self, column: Column) {
   for _ in 0..finishing_steps {
     step = LinearBudget(column, @temperatures_k).step(0.0, @mixed) else return
-    if not is_small(step.warming_k, self) { return }
+    if not is_small(step.warming_k, self, quick) { return }
     @advance(column, step)
   }
 }
@@ -95,9 +108,9 @@ fn State.advance(edit self, column: Column, step: Step) {
   }
 }
 
-fn is_small(warming: [F64], state: State) -> Bool {
+fn is_small(warming: [F64], state: State, pace: Pace) -> Bool {
   every level in 0..warming.size {
-    warming[level].abs() <= largest_change * state.temperatures_k[level]
+    warming[level].abs() <= pace.largest_change * state.temperatures_k[level]
   }
 }
 
