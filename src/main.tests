@@ -206,6 +206,28 @@ test "a change that takes a layer just out of pure steam gets both profiles" wit
   })
 }
 
+test "a column is judged where it settles, though its surface passes 20 K on the way"
+    with scenarios {
+  with_tool(() => {
+    source = settling_file("smoky.json")
+    expect run_command("", input: source) == CommandResult { stdout: settling_file("smoky.txt") }
+
+    // With half the sunlight, the surface settles at 90.0 K.
+    dim = source.replace(`"sunlight_w_m2": 100`, `"sunlight_w_m2": 50`)
+    expect run_command("", input: dim)
+      == refusal(1, "no equilibrium: temperatures go out of range: the surface falls below 100 K")
+    expect run_edited(dim, "0.3,", `0.3, "temperature_range_k": {"low": 80},`).stdout
+      .contains("Surface             90.0")
+  })
+}
+
+test "so is one whose haze passes 2000 K before vapor comes to shade it" with scenarios {
+  with_tool(() => {
+    shaded = run_command("", input: settling_file("shaded.json"))
+    expect shaded.stderr == "" and shaded.stdout.contains("Surface             290.555 K\n")
+  })
+}
+
 const close_model = `"temperatures_k": [223.5, 240, 271.5], "surface_temperature_k": 286.5`
 
 fn with_model(source: Str, fields: Str) -> Text {
