@@ -66,9 +66,9 @@ pub fn Flow.net_down(self) -> F64 { @radiation.net_down() - @convective_up }
 pub fn solve(column: Column, start: State) -> Equilibrium {
   claim if succeeds { identical(result.column, column) }
 
-  // It says that temperatures are out of range just when they are, whatever else is wrong.
+  // It says that temperatures are out of range just when they settle there, whatever else is wrong.
   claim (fails NoEquilibrium.out_of_range(_))
-    == ends_out_of_range(search.search(column, start), column.range)
+    == settles_out_of_range(search.search(column, start), column.range)
 
   match search.search(column, start) {
     :settled(state) => check(column, state)
@@ -78,14 +78,9 @@ pub fn solve(column: Column, start: State) -> Equilibrium {
   }
 }
 
-spec fn ends_out_of_range(outcome: search.Outcome, range: TemperatureRange) -> Bool {
-  match outcome {
-    :settled(state) => any kelvin in state.temperatures_k {
-      not (range.low <= kelvin <= range.high)
-    }
-    :escaped(_) => true
-    :unsettled => false
-  }
+spec fn settles_out_of_range(outcome: search.Outcome, range: TemperatureRange) -> Bool {
+  outcome is :settled(state)
+    and any kelvin in state.temperatures_k { not (range.low <= kelvin <= range.high) }
 }
 
 // Works out the flows afresh from the temperatures, and takes nothing else from the search.

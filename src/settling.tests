@@ -118,3 +118,45 @@ test "across a span of sunlight, a swinging column that settles in range gets an
   expect march(given, List.filled(27, 100.0)).all(kelvin => 100.0 <= kelvin <= 400.0)
   expect experiment.run(given) succeeds
 }
+
+type LayerCount = Int where 4 <= it <= 12
+
+test "a smoky column is judged where it settles, however cold its ground gets first" (
+  layer_count: LayerCount,
+  sun: Tenths,
+  smoke: Tenths,
+  window: Tenths,
+) {
+  set_time_limit(120s)
+  compare_with_march(Input {
+    ..samples.gray(layer_count, 1.0),
+    sunlight_w_m2: 30.0 + 30.0 * F64(sun),
+    infrared_bands: [samples.band(1000.0 + 200.0 * F64(window), none, 100.0)],
+    solar_bands: [samples.solar_band(1.0, 10.0 + 10.0 * F64(smoke))],
+    temperature_range_k: input.TemperatureRange { low: 50.0, high: 1000.0 },
+  })
+}
+
+test "a haze under humid air is judged where it settles, however hot it gets first" (
+  sun: Tenths,
+  haze: Tenths,
+  shade: Tenths,
+) {
+  set_time_limit(120s)
+  var sunlit = absorbing("haze", 10.0 + 10.0 * F64(haze))
+  sunlit["h2o"] = Absorption { m2_kg: 0.05 + 0.05 * F64(shade) }
+  compare_with_march(Input {
+    ..samples.gray(2, 1.0),
+    sunlight_w_m2: 280.0 + 5.0 * F64(sun),
+    humidity: Humidity { relative: :by_layer([1.0, 0.0]) },
+    absorbers_kg_kg: Map.of_pairs([
+      ("co2", :by_layer([0.026, 0.0])),
+      ("haze", :by_layer([0.0, 2e-6])),
+    ]),
+    infrared_bands: [
+      InfraredBand { to_cm: 40.0, absorption: absorbing("haze", 6.0) },
+      InfraredBand { from_cm: 200.0, to_cm: none, absorption: broadened("co2", 0.5) },
+    ],
+    solar_bands: [SolarBand { share: 0.4, absorption: sunlit }],
+  })
+}
