@@ -47,8 +47,9 @@
 - A balance that a real column would oscillate around counts. It's printed with no warning, if the
   search lands on it.
 - The tolerance judges the final flows, and doesn't affect the temperatures.
-- The range judges the final temperatures, and doesn't affect them. A search that goes below 20 K or
-  above 2000 K stops there, and counts as out of range.
+- The range judges the final temperatures, and doesn't affect them. A column is judged where it
+  settles, however cold it gets on the way. One that cools without end is out of range, and so is one
+  that passes 100,000 K.
 - Moisture feedback is blamed if the column stays inside that end of the range with its vapor held
   fixed: at the amounts that it started with or, if it's too hot, those of air at any multiple of 10 K
   from 100 to 240 K. If it settles beyond both ends, each is judged, and one that feedback drove is

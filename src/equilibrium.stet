@@ -66,9 +66,10 @@ pub fn Flow.net_down(self) -> F64 { @radiation.net_down() - @convective_up }
 pub fn solve(column: Column, start: State) -> Equilibrium {
   claim if succeeds { identical(result.column, column) }
 
-  // It says that temperatures are out of range just when they settle there, whatever else is wrong.
+  // It says that temperatures are out of range just when they settle there or pass 100,000 K,
+  // whatever else is wrong.
   claim (fails NoEquilibrium.out_of_range(_))
-    == settles_out_of_range(search.search(column, start), column.range)
+    == ends_out_of_range(search.search(column, start), column.range)
 
   match search.search(column, start) {
     :settled(state) => check(column, state)
@@ -78,9 +79,14 @@ pub fn solve(column: Column, start: State) -> Equilibrium {
   }
 }
 
-spec fn settles_out_of_range(outcome: search.Outcome, range: TemperatureRange) -> Bool {
-  outcome is :settled(state)
-    and any kelvin in state.temperatures_k { not (range.low <= kelvin <= range.high) }
+spec fn ends_out_of_range(outcome: search.Outcome, range: TemperatureRange) -> Bool {
+  match outcome {
+    :settled(state) => any kelvin in state.temperatures_k {
+      not (range.low <= kelvin <= range.high)
+    }
+    :escaped(state) => any kelvin in state.temperatures_k { kelvin > 100_000.0 }
+    :unsettled => false
+  }
 }
 
 // Works out the flows afresh from the temperatures, and takes nothing else from the search.

@@ -40,7 +40,7 @@ pub type Convection = off | dry | moist | lapse_rate_k_km(Positive)
 
 pub Convection is Json
 
-// This is well inside the search's bounds, so that a search which leaves those is out of range.
+// This is well inside the search's bounds, so that a search which ends at one is out of range.
 pub type RangeEnd = F64 where 50.0 <= it <= 1000.0, "must be from 50 to 1000"
 
 pub data TemperatureRange is Json { low: RangeEnd = 100.0, high: RangeEnd = 373.0 }

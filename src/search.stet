@@ -5,18 +5,20 @@
 // The search only proposes. equilibrium.stet decides whether the result may be called one.
 import math
 import ./column { Column }
-import ./input
 import ./lapse
 import ./step { LinearBudget, Step }
 
 // Each level's temperature, and whether each layer is mixed with the level below it.
 pub data State { temperatures_k: List<F64>, mixed: List<Bool> }
 
-// `escaped` holds the first state that was outside the search's bounds.
+// `escaped` holds the first state with a level above `hottest_k`. A level that cools without end
+// is held near 20 K by step.stet, and settles there.
 pub type Outcome = settled(State) | escaped(State) | unsettled
 
-pub const coldest_k = 20.0
-pub const hottest_k = 2000.0
+// A level that passes this is taken to heat without end. It can't be held as a cold one is, since
+// the rest of the column needs the heat that it would give off. Much hotter, and the moist
+// adiabat's integration would blow up.
+pub const hottest_k = 100_000.0
 
 const start_k = 100.0
 const settled_k = 1e-7
@@ -49,23 +51,22 @@ pub fn cold_start(column: Column) -> State {
 }
 
 pub fn search(column: Column, start: State) -> Outcome {
-  // It only escapes with a temperature that no input's range could hold.
-  claim if result is :escaped(state) {
-    any kelvin in state.temperatures_k { input.RangeEnd.of(kelvin) is none }
-  }
-
   attempts = quick.attempts + attempts_per_layer * column.grid.layer_count()
   outcome = follow(column, start, Pace { ..quick, attempts })
   if outcome is :unsettled { follow(column, start, careful) } else { outcome }
 }
 
 fn follow(column: Column, start: State, pace: Pace) -> Outcome {
+  claim if result is :escaped(state) {
+    any kelvin in state.temperatures_k { kelvin > hottest_k }
+  }
+
   var state = start, budget = LinearBudget(column, start.temperatures_k), damping = 1.0
   var last_warming_k = List.filled(column.grid.level_count(), 0.0)
   for attempt in 0..pace.attempts {
     if budget.step(damping, state.mixed) is some(step) and is_small(step.warming_k, state, pace) {
       state.advance(column, step)
-      if not state.is_in_bounds() { return :escaped(state) }
+      if state.temperatures_k.any(kelvin => kelvin > hottest_k) { return :escaped(state) }
 
       // A heavily damped step is short even far from equilibrium.
       if step.warming_k.all(change => change.abs() * (1.0 + damping) < settled_k) {
@@ -113,5 +114,3 @@ fn is_small(warming: [F64], state: State, pace: Pace) -> Bool {
     warming[level].abs() <= pace.largest_change * state.temperatures_k[level]
   }
 }
-
-fn State.is_in_bounds(self) -> Bool { @temperatures_k.all(t => coldest_k <= t <= hottest_k) }

@@ -38,8 +38,27 @@ test "air that's almost clear still reaches the skin temperature" {
   expect temperatures[3].is_near(effective_k, 1e-3)
 }
 
-test "the search stops if the column freezes or burns without end" {
-  expect outcome_of(Input { ..gray(3, 1.0), sunlight_w_m2: each(0.0, 1e9) }) is :escaped(_)
+test "a column that freezes without end is held just under 20 K" {
+  given = Input { ..gray(3, 1.0), sunlight_w_m2: 0.0, convection: each(:off, :dry, :moist) }
+  expect settled(given).temperatures_k.all(kelvin => 19.0 <= kelvin < 20.0)
+}
+
+test "so is its surface, even if the air's emission gets too small for a float" {
+  infrared_bands: List<input.InfraredBand> = [band(each(12_000.0, 40_000.0), none, 1.0)]
+  expect settled(Input { ..gray(3, 1.0), sunlight_w_m2: 0.0, infrared_bands }).temperatures_k[3]
+    < 20.0
+}
+
+test "the search stops within a step of 100,000 K, if the column burns without end" {
+  expect outcome_of(Input { ..gray(3, 1.0), sunlight_w_m2: 1e20 }) is :escaped(burnt)
+    and burnt.temperatures_k.max() is some(hottest)
+    and 100_000.0 < hottest <= 105_000.0
+}
+
+test "short of that, a column settles however hot it is" {
+  sunlight_w_m2 = 320.0 * 10.0.powi(each(1..=9))
+  surface_k = settled(Input { ..gray(3, 1e4), sunlight_w_m2 }).temperatures_k[3]
+  expect (surface_k / effective_k / (4.0 * sunlight_w_m2 / 320.0).pow(0.25)).is_near(1.0, 1e-6)
 }
 
 test "it also stops under sunlight that would overflow if it were doubled" {
@@ -55,18 +74,16 @@ test "far too much sunlight burns a column, wherever it's absorbed" {
     convection: each(:off, :dry, :moist),
   }
 
-  expect outcome_of(given) is :escaped(state) and state.temperatures_k.any(t => t > hottest_k)
+  if given.sunlight_w_m2 < 1e9 {
+    expect settled(given).temperatures_k.any(t => t > 2000.0)
+  } else {
+    expect outcome_of(given) is :escaped(state) and state.temperatures_k.any(t => t > hottest_k)
+  }
 }
 
-test "the search starts at 100 K, and stops within a step of 20 K or 2000 K" {
+test "the search starts at 100 K" {
   expect cold_start(Column(gray(1, 1.0)))
     == State { temperatures_k: [100.0, 100.0], mixed: [false] }
-  expect outcome_of(Input { ..gray(3, 1.0), sunlight_w_m2: 0.0 }) is :escaped(frozen)
-    and frozen.temperatures_k.min() is some(coldest)
-    and 19.0 <= coldest < 20.0
-  expect outcome_of(Input { ..gray(3, 1.0), sunlight_w_m2: 1e9 }) is :escaped(burnt)
-    and burnt.temperatures_k.max() is some(hottest)
-    and 2000.0 < hottest <= 2100.0
 }
 
 test "a black layer that convects stays at the effective temperature, over a cooler surface" {

@@ -9,7 +9,7 @@ import ./column { Column }
 import ./lapse
 import ./linear
 import ./mixing { Region }
-import ./radiation { Optics, Radiation, optics_of }
+import ./radiation { Budget, Optics, Radiation, optics_of }
 
 // The heat budget near some temperatures.
 pub type LinearBudget {
@@ -34,22 +34,41 @@ const probe_k = 1e-4
 // A layer this close to neutral keeps its mixing, so that rounding can't flip it back and forth.
 const neutral_k = 1e-9
 
+// This is well below any range that an input can give.
+const frozen_k = 20.0
+
+const faintest_w_m2 = 1e-290
+
+// A level's heating, in W/m², with its losses fading to nothing over the kelvin below `frozen_k`.
+// So a level that would get colder waits there, where it emits under 0.01 W/m², and comes back if
+// the rest of the column warms it. Squaring the fade leaves no kink for steps to jump across.
+fn held_heating(budget: Budget, kelvin: F64) -> F64 {
+  budget.heating() + budget.emitted * max(frozen_k - kelvin, 0.0).powi(2)
+}
+
 pub fn LinearBudget.new(column: Column, temperatures: [F64]) -> LinearBudget {
   size = temperatures.size
   var optics = optics_of(column, temperatures), response = linear.zeros(size)
   budgets = Radiation(column, optics).levels
+  heating = List.filled_by(size, level => held_heating(budgets[level], temperatures[level]))
   for warmed in 0..size {
-    unwarmed = replace(edit optics[warmed], Optics(column, warmed, temperatures[warmed] + probe_k))
+    warmed_k = temperatures[warmed] + probe_k
+    unwarmed = replace(edit optics[warmed], Optics(column, warmed, warmed_k))
     for level, budget in Radiation(column, optics).levels {
-      response[level][warmed] = (budget.heating() - budgets[level].heating()) / probe_k
+      kelvin = if level == warmed { warmed_k } else { temperatures[level] }
+      response[level][warmed] = (held_heating(budget, kelvin) - heating[level]) / probe_k
     }
 
     optics[warmed] = unwarmed
   }
 
+  is_freezing = temperatures.any(kelvin => kelvin < frozen_k)
   inertia = List.filled_by(size, level => {
     budget = budgets[level]
     turnover = budget.solar_absorbed + budget.infrared_absorbed + budget.emitted
+
+    // A layer can cool until its budget is too faint for a float, before it freezes. It waits too.
+    if is_freezing and turnover < faintest_w_m2 { return 1.0 }
     turnover / temperatures[level] * 2.0  // Doubling first could overflow.
   })
 
@@ -59,7 +78,7 @@ pub fn LinearBudget.new(column: Column, temperatures: [F64]) -> LinearBudget {
     Stability { margin_k: temperatures[layer] - lifted_k, gain: (probed_k - lifted_k) / probe_k }
   })
 
-  LinearBudget { heating: budgets.map(budget => budget.heating()), response, inertia, stability }
+  LinearBudget { heating, response, inertia, stability }
 }
 
 // Returns none if this much damping isn't enough for a stable step. Damping is one over the length
