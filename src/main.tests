@@ -346,9 +346,19 @@ test "--json has the comparison's fields, with just the fluxes that were given" 
   })
 }
 
-test "a null counts as left out" with scenarios {
+test "a null model is bad input, even if the column has no equilibrium" with scenarios {
+  source = each("{slab}", steamy.utf8_lossy()).replace("0.25,", `0.25, "model": null,`)
+  args = each("", "--json")
   with_tool(() => {
-    expect run_with_field(`"model": null`) == CommandResult { stdout: slab_report.utf8_lossy() }
+    expect run_command(args, input: source)
+      == refusal(2, "model: can't be null; leave it out to run with no comparison")
+  })
+}
+
+test "any other null counts as left out" with scenarios {
+  with_tool(() => {
+    expect run_with_field(`"change": null, "humidity": null`)
+      == CommandResult { stdout: slab_report.utf8_lossy() }
     expect run_model_with("vapor_kg_kg", "null") == run_model(close_model)
     expect run_model_with("solar_up_w_m2", "null") == run_model(close_model)
   })
