@@ -355,6 +355,17 @@ test "a null model is bad input, even if the column has no equilibrium" with sce
   })
 }
 
+test "whatever is given as the model is either compared or refused by name" (model: json.Sample)
+    with scenarios {
+  with_tool(() => {
+    outcome = run_with_field(`"model": ` + json.encode(model.tree()))
+    if not outcome.stdout.contains("\nComparison with the model\n") {
+      expect outcome.exit_code == 2 and outcome.stdout == ""
+      expect outcome.stderr.starts_with("column-equilibrium: model")
+    }
+  })
+}
+
 test "any other null counts as left out" with scenarios {
   with_tool(() => {
     expect run_with_field(`"change": null, "humidity": null`)
