@@ -65,8 +65,8 @@
 - A heating rate that's too large for a float, as in an opaque layer of 1e-307 hPa, is printed as
   `Infinity` or `-Infinity`, which `--json` puts in quotes.
 - A mistake in `model` is bad input, even if the column has no equilibrium.
-- A `model` that's `null` counts as left out, and so does a `null` for its vapor or one of its fluxes.
-  An empty list is a mistake.
+- A `model` that's `null` is such a mistake. A `null` for its vapor or one of its fluxes counts as left
+  out, but an empty list is a mistake.
 - A model's `vapor_kg_kg` also takes the place of a fixed `h2o`. If no band absorbs by `h2o`, it's
   printed and has no effect.
 - The verdict and the worst differences go by unrounded numbers, so a model can differ by what's

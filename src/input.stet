@@ -87,7 +87,7 @@ pub fn invalid(field: Str, reason: Str) -> Invalid { Invalid { message: "{field}
 pub fn no_pressures() -> Invalid { invalid("pressure_edges_hpa", "is needed") }
 
 pub fn parse(source: [u8]) -> Input {
-  json.decode_strict<Input>(source, accepts_non_finite: false) catch e {
+  given = json.decode_strict<Input>(source, accepts_non_finite: false) catch e {
     // If several fields are missing, the pressures are the ones that are named.
     if e.cause is :missing and has_neither_list(source) { fail no_pressures() }
     fail if e.path.is_empty() {
@@ -96,6 +96,18 @@ pub fn parse(source: [u8]) -> Input {
       invalid(e.path, "{e.reason}")
     }
   }
+
+  // A null would otherwise exit with 0, as a model that agrees does.
+  if given.model is none and has_model_field(source) {
+    fail invalid("model", "can't be null; leave it out to run with no comparison")
+  }
+
+  given
+}
+
+fn has_model_field(source: [u8]) -> Bool {
+  document = json.parse(source) catch _ { panic("the source was already decoded") }
+  document.root().get("model") is not none
 }
 
 data PressureLists is Json { pressure_edges_hpa: List<F64>?, pressure_levels_hpa: List<F64>? }
