@@ -581,3 +581,17 @@ test "levels give all that their edges do, in the tables and in --json" (
     expect run_command(args, input: from_levels) == wanted
   })
 }
+
+const high_top: [u8] = embed "golden/high_top.json"
+const high_top_report: [u8] = embed "golden/high_top.txt"
+
+fn steam_warning(layer: Int) -> Text {
+  "column-equilibrium: warning: humidity makes pure steam in layer {layer}\n"
+}
+
+test "pure steam gets one warning, and the same report" with scenarios {
+  with_tool(() => {
+    expect run_command("", input: high_top)
+      == CommandResult { stdout: high_top_report.utf8_lossy(), stderr: steam_warning(1) }
+  })
+}
