@@ -195,8 +195,8 @@ fn settling_file(name: Str) -> Text { file_in(settling_files, name) }
 test "a change that takes a layer just out of pure steam gets both profiles" with scenarios {
   with_tool(() => {
     source = settling_file("halved_haze.json")
-    halved = run_command("", input: source)
-    expect halved.exit_code == 0 and halved.stdout == settling_file("halved_haze.txt")
+    expect run_command("", input: source)
+      == CommandResult { stdout: settling_file("halved_haze.txt"), stderr: steam_warning(1) }
     for other in [
       `"factor": 0.46}, "convection": "off"`,
       `"factor": 0.61}, "convection": "moist"`,
@@ -593,5 +593,73 @@ test "pure steam gets one warning, and the same report" with scenarios {
   with_tool(() => {
     expect run_command("", input: high_top)
       == CommandResult { stdout: high_top_report.utf8_lossy(), stderr: steam_warning(1) }
+  })
+}
+
+// The slab with two more layers on top, in which moist air would be steam. No band absorbs by
+// vapor.
+fn high_slab(fields: Str) -> Text {
+  slab.replace("[0, ", "[0, 0.01, 0.02, ").replace("320,", "320, {fields},")
+}
+
+type Tenths = Int where 0 <= it <= 10
+
+test "the warning names the highest layer that either equilibrium shows as all vapor" (
+  humidities: [Tenths; 5],
+  factor: Tenths,
+) with scenarios {
+  relative = json.encode(humidities.map(tenths => 0.05 * F64(tenths)))
+  source = high_slab(
+    `"humidity": {"relative": `
+      + relative
+      + `}, "change": {"absorber": "h2o", "factor": `
+      + "{0.2 * F64(factor)}}"
+  )
+
+  with_tool(() => {
+    as_json = run_command("--json", input: source)
+    printed = json.decode_strict<Report>(as_json.stdout)
+    response = printed.response else panic("a change was asked for")
+    highest = [printed.equilibrium, response.equilibrium]
+      .filter_map(summary => summary.layers.find_where(layer => layer.vapor_kg_kg == 1.0))
+      .min()
+    expect as_json.exit_code == 0
+    expect as_json.stderr == (highest.map(index => steam_warning(index + 1)) else "")
+    expect run_command("", input: source).stderr == as_json.stderr
+  })
+}
+
+const steam_below_top = `"humidity": {"relative": [0, 1, 0, 0, 0]}`
+const high_model = `"temperatures_k": [250, 250, 250, 250, 250], "surface_temperature_k": 288`
+
+test "steam is warned of whether a model agrees or differs" with scenarios {
+  (within_k, exit_code) = each(("100", 0), ("1", 4))
+  with_tool(() => {
+    source = with_model(high_slab(steam_below_top), high_model + `, "within_k": ` + within_k)
+    outcome = run_command("", input: source)
+    expect outcome.exit_code == exit_code and outcome.stderr == steam_warning(2)
+  })
+}
+
+test "fixed vapor, a minimum of 1 and a model's own steam get no warning" with scenarios {
+  source = each(
+    high_slab(`"humidity": null`).replace(`"gas": 0.001`, `"gas": 0.001, "h2o": 1`),
+    high_slab(`"humidity": {"relative": 0.1, "minimum_kg_kg": 1}`),
+    with_model(high_slab(`"humidity": {"relative": 0.1}`), high_model),
+    with_model(high_slab(`"humidity": {"relative": 0}`), high_model + `, "vapor_kg_kg": 1`),
+  )
+  with_tool(() => {
+    outcome = run_command("", input: source)
+    expect outcome.stdout.contains(" 1.000e0 ") and outcome.stderr == ""
+  })
+}
+
+test "nor does a run whose change leaves it with no report" with scenarios {
+  with_tool(() => {
+    source = high_slab(steam_below_top + `, "change": {"absorber": "gas", "factor": 1000}`)
+    expect run_edited(source, "320,", `320, "temperature_range_k": {"high": 300},`) == refusal(
+      1,
+      "no equilibrium with gas x 1000: temperatures go out of range: the surface rises above 373 K",
+    )
   })
 }

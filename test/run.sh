@@ -41,6 +41,9 @@ if [ -w /dev/full ]; then
     expect_exit 3 sh -c '"$0" "$1" > /dev/full' "$PROGRAM" "$column"
     expect_text err 'the output is incomplete'
   done
+
+  expect_exit 3 sh -c '"$0" "$1" > /dev/full' "$PROGRAM" "$project/src/golden/high_top.json"
+  ! grep -q steam err || { echo "a lost report got a warning"; exit 1; }
 fi
 
 expect_exit 1 "$PROGRAM" "$project/examples/runaway.json"
@@ -93,6 +96,7 @@ fine=$project/src/golden/fine
 for name in convecting still; do
   expect_exit 0 "$PROGRAM" "$fine/$name.json"
   diff "$fine/$name.txt" out
+  echo 'column-equilibrium: warning: humidity makes pure steam in layer 1' | diff - err
 done
 
 sed 's/"sunlight_w_m2": 260/"sunlight_w_m2": 340/' "$fine/still.json" > sunny.json
