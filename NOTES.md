@@ -64,6 +64,8 @@
   takes any amount over 1, or leaves a layer with no infrared absorption, is bad input.
 - A heating rate that's too large for a float, as in an opaque layer of 1e-307 hPa, is printed as
   `Infinity` or `-Infinity`, which `--json` puts in quotes.
+- Only the relative humidity can make pure steam. A `minimum_kg_kg` of 1 gets no warning, as a fixed
+  `h2o` doesn't. The warning follows the report, and a run whose output was lost gets none.
 - A mistake in `model` is bad input, even if the column has no equilibrium.
 - A `model` that's `null` is such a mistake. A `null` for its vapor or one of its fluxes counts as left
   out, but an empty list is a mistake.

@@ -5,6 +5,7 @@ import system
 import ./experiment
 import ./input
 import ./report { Report }
+import ./steam
 
 // Solves for the temperatures at which sunlight, infrared radiation and convection balance in a
 // column of air. If the input has a `model`, compares it with that reference, and exits with 4 if
@@ -26,6 +27,11 @@ const model_differs: u8 = 4
 
 fn report_error(exit_code: u8, message: Str) -> u8 {
   io.report(exit_code, "{system.unquoted_line("{program}: {message}")}")
+}
+
+fn warn_of_steam(layer: Int) {
+  message = "{program}: warning: humidity makes pure steam in layer {layer + 1}"
+  Log.line("{system.unquoted_line(message)}")
 }
 
 fn main() -> u8 {
@@ -56,6 +62,19 @@ fn main() -> u8 {
     }
   }
 
+  // A printed report gets a warning just when it has pure steam, and no other run gets one.
+  claim before warn_of_steam(layer) {
+    io.with_stdout returned _
+      and last experiment.run returned results
+      and steam.highest_layer(results) == some(layer)
+  }
+
+  claim if result != 3 {
+    every experiment.run(_) returned results {
+      warn_of_steam.calls.size == if steam.highest_layer(results) is none { 0 } else { 1 }
+    }
+  }
+
   options = cli.read<Options>(program) catch e { return cli.report(e) }
   source = io.reader_or_stdin(options.file?.path()).read_all() catch e {
     return report_error(bad_input, "{e}")
@@ -74,5 +93,6 @@ fn main() -> u8 {
     return report_error(output_lost, "the output is incomplete: {e}")
   }
 
+  if steam.highest_layer(results) is some(layer) { warn_of_steam(layer) }
   if report.comparison is some(compared) and not compared.agrees { model_differs } else { 0 }
 }

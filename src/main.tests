@@ -659,7 +659,7 @@ test "nor does a run whose change leaves it with no report" with scenarios {
     source = high_slab(steam_below_top + `, "change": {"absorber": "gas", "factor": 1000}`)
     expect run_edited(source, "320,", `320, "temperature_range_k": {"high": 300},`) == refusal(
       1,
-      "no equilibrium with gas x 1000: temperatures go out of range: the surface rises above 373 K",
+      "no equilibrium with gas x 1000: temperatures go out of range: the surface rises above 300 K",
     )
   })
 }

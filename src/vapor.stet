@@ -39,6 +39,13 @@ pub fn Vapor.specific_humidity(self, layer: Int, kelvin: F64, pressure_hpa: F64)
   }
 }
 
+// Whether the layer's relative humidity leaves no room for dry air. A fixed amount doesn't count,
+// and nor does the minimum, since the user gave those outright.
+pub fn Vapor.is_steam(self, layer: Int, kelvin: F64, pressure_hpa: F64) -> Bool {
+  self is :relative(relative)
+    and relative.humidities[layer] * saturation_hpa(kelvin) >= pressure_hpa
+}
+
 pub fn Vapor.is_present(self, layer: Int) -> Bool {
   match self {
     :fixed(amounts) => amounts[layer] > 0.0
@@ -56,4 +63,10 @@ test "vapor follows the temperature, from its minimum up to pure steam" {
   expect vapor.specific_humidity(0, 150.0, 1000.0) == 3e-6
   expect vapor.specific_humidity(0, 273.15, 1000.0).is_near(1.903e-3, 1e-6)
   expect vapor.specific_humidity(0, 500.0, 1000.0) == 1.0
+}
+
+test "a layer is steam from just where the vapor's pressure reaches its own" {
+  vapor = Vapor.relative(Relative { humidities: [0.5], minimum_kg_kg: 0.0 })
+  expect vapor.is_steam(0, 273.15, 3.056)
+  expect not vapor.is_steam(0, 273.15, 3.056.nextafter(4.0))
 }
