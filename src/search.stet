@@ -23,22 +23,22 @@ pub const hottest_k = 100_000.0
 const start_k = 100.0
 const settled_k = 1e-7
 
-const least_damping = 1e-12
-
 // Nearly every column settles within this many attempts at a step.
 const usual_attempts = 2000
 
 // But humid layers can turn to steam one after another, and each has taken up to about 25.
 const attempts_per_layer = 50
 
-// No step may change a temperature by more than `largest_change` of itself.
-data Pace { largest_change: F64, least_damping: F64, attempts: Int }
+const careful_attempts = 20_000
 
-const quick = Pace { largest_change: 0.05, least_damping, attempts: usual_attempts }
+// No step may change a temperature by more than `largest_change` of itself.
+data Pace { largest_change: F64, least_damping: F64 }
+
+const quick = Pace { largest_change: 0.05, least_damping: 1e-12 }
 
 // Quick steps can keep up a swing that would die away in a real column. These are short enough, in
 // time too, to follow it.
-const careful = Pace { largest_change: 0.002, least_damping: 4.0, attempts: 20_000 }
+const careful = Pace { largest_change: 0.002, least_damping: 4.0 }
 
 // Each gains about six digits, which is how good the derivatives are.
 const finishing_steps = 2
@@ -51,19 +51,19 @@ pub fn cold_start(column: Column) -> State {
 }
 
 pub fn search(column: Column, start: State) -> Outcome {
-  attempts = quick.attempts + attempts_per_layer * column.grid.layer_count()
-  outcome = follow(column, start, Pace { ..quick, attempts })
-  if outcome is :unsettled { follow(column, start, careful) } else { outcome }
+  quick_attempts = usual_attempts + attempts_per_layer * column.grid.layer_count()
+  outcome = follow(column, start, quick, quick_attempts)
+  if outcome is :unsettled { follow(column, start, careful, careful_attempts) } else { outcome }
 }
 
-fn follow(column: Column, start: State, pace: Pace) -> Outcome {
+fn follow(column: Column, start: State, pace: Pace, attempts: Int) -> Outcome {
   claim if result is :escaped(state) {
     any kelvin in state.temperatures_k { kelvin > hottest_k }
   }
 
   var state = start, budget = LinearBudget(column, start.temperatures_k), damping = 1.0
   var last_warming_k = List.filled(column.grid.level_count(), 0.0)
-  for attempt in 0..pace.attempts {
+  for attempt in 0..attempts {
     if budget.step(damping, state.mixed) is some(step) and is_small(step.warming_k, state, pace) {
       state.advance(column, step)
       if state.temperatures_k.any(kelvin => kelvin > hottest_k) { return :escaped(state) }

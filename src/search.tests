@@ -161,7 +161,7 @@ test "a balance is finished even if a layer's warming would feed itself, but for
     """))
 
   found = equilibrium.solve(column, cold_start(column)).state
-  expect LinearBudget(column, found.temperatures_k).step(least_damping, found.mixed) is none
+  expect LinearBudget(column, found.temperatures_k).step(quick.least_damping, found.mixed) is none
 }
 
 type Decade = Int where -6 <= it <= 3
