@@ -1,11 +1,9 @@
 # Notes
 
 ## Open questions about the spec
-- Should levels that are out of order be solved, if the edges worked out from them are in order?
-  Levels of 100, 500, 400 and 900 give such edges, and so do 700 and 300, or a last level of 1100
-  over a surface at 1000. The ticket on levels doesn't list them as bad input, but rule 1 forbids
-  solving them, so they're refused.
-- May the last level be exactly at the surface pressure? Rule 1 says "strictly", so it's refused too.
+- Where a humid column has several equilibria, the search sometimes lands on another than the one
+  that the column would settle at (see README.md). Should it take shorter steps throughout? That would
+  change those reports and slow every run, which the ticket on denied equilibria forbids, so it doesn't.
 
 ## Rules that must always hold
 1. A column whose pressures aren't strictly ordered is never solved. That goes for the levels and the
@@ -27,6 +25,9 @@
    exactly 0.
 10. Any report for a column given by levels is the same as the report for the edges worked out from
     them.
+11. A column that settles in range, warming from 100 K or going on after a `change`, gets that
+    equilibrium, within the limits that README.md gives.
+12. I'm warned of pure steam just when a reported equilibrium has it.
 
 ## Other rules
 - A list of pressures that starts at the surface is refused, and not turned over.

@@ -27,6 +27,14 @@ It exits with 0 for an equilibrium, 1 if none was found, 2 for bad input, 3 if o
 if your model's column differs from the equilibrium.
 A column of 137 layers takes about 0.2 s, one of 500 about 5 s, and one of 1,000 about a minute.
 A column with `humidity` that overheats can take 25 times as long, to see whether feedback did it.
+One whose layers turn to steam one by one takes about 2 s for 160 layers, 40 s for 500 and 10 minutes
+for 1,000.
+
+A layer is **pure steam** when the vapor pressure that `humidity` gives it reaches its own pressure,
+as one relative humidity can under a high top. If either equilibrium of a printed report has such a
+layer, standard error names the highest. The report and the exit code are the same as without it.
+
+    column-equilibrium: warning: humidity makes pure steam in layer 1
 
 ## Input
 
@@ -48,7 +56,7 @@ a list with a number from 0 to 1 for each layer, or one such number for them all
 | `change` | `{"absorber": "co2", "factor": 2}` solves again with that absorber scaled | none |
 | `tolerance_w_m2` | How closely energy has to balance at each edge. Below about 1e-10, rounding may prevent it, or below 1e-8 if a layer is within a nanokelvin of convecting | 0.001 |
 | `temperature_range_k` | `{"low": 100, "high": 373}`, each from 50 to 1000 | as shown |
-| `model` | Your own model's column, to compare with the equilibrium. See below | none |
+| `model` | Your own model's column, to compare with the equilibrium. It can't be `null`. See below | none |
 
 An `absorption` is `{"name": {"m2_kg": 0.1, "pressure_exponent": 0}}`, for each absorber that acts in
 the band. The exponent may be left out.
@@ -126,6 +134,27 @@ which has a list under the name of each flux that you gave.
 - **Constants:** g = 9.80665 m/s², Rd = 287.04, Rv = 461.5 and cp = 1004 J/kg/K, L = 2.501e6 J/kg and
   σ = 5.670374419e-8 W/m²/K⁴.
 
+## The search and its limits
+
+The search lets the column warm from 100 K, or go on from the first equilibrium after a `change`, and
+judges it where it settles. It tries up to 2,000 steps and 50 more for each layer, none of which changes
+a temperature by over 5%. If the column hasn't settled, it starts again with up to 20,000 steps of 0.2%.
+
+- **It gives up after those,** and says that the temperatures didn't settle. That's meant for a column
+  that keeps oscillating, as one can when vapor absorbs much sunlight, but one whose swings die away
+  very slowly can be told so too. Giving up takes seconds for 40 layers, and about a minute for 137.
+- **It can land on the wrong one of several equilibria,** since its steps are longer than a real
+  column's. That's the one that's printed, or judged out of range. It happened in about 1 of 200 random
+  columns whose vapor absorbs sunlight, and in a fine grid of steamy layers. A layer can be off by over
+  100 K. It can also land on a balance that a real column would oscillate around.
+- **A level that cools past 20 K waits there** until the column warms it again, and is out of range if
+  it never does. It comes back sooner than it would from further down, which could matter only where
+  there are several equilibria.
+- **A level that passes 100,000 K counts as heating without end,** though vapor might have come to
+  shade it.
+- **It can't work with numbers that don't fit a float,** as when a layer's only band starts at
+  60,000 cm⁻¹ or the sunlight is near 1e308 W/m². It may then say that the temperatures didn't settle.
+
 ## How far to trust it
 
 **Proved,** for every input:
@@ -144,7 +173,8 @@ which has a list under the name of each flux that you gave.
 - Nothing but help is printed on standard output unless the column, and the changed one if you asked
   for it, passed the checks below. If a run then exits with 0 or 4, it has printed the report of
   those results and nothing else.
-- A column counts as out of range just when its search ends with a temperature outside your range.
+- A column counts as out of range just when its search settles with a temperature outside your range,
+  or stops with one above 100,000 K.
 - Moisture feedback is judged to have made a column too hot, or too cold, just when holding its vapor
   at one of the amounts in NOTES.md prevents that. It's never blamed without `humidity`.
 - The report has the temperatures and the flows that were checked, and one label for each layer,
@@ -160,8 +190,9 @@ which has a list under the name of each flux that you gave.
   Unless it exits with 3, a run with a comparison exits with 0 if it agrees, and otherwise with 4.
 - Given the equilibrium's own temperatures and fluxes, and no `vapor_kg_kg`, every difference is
   exactly 0.
-
-**Checked on every run,** and it's proved that no equilibrium can skip the check:
+- A printed report gets one warning of pure steam just when either equilibrium has such a layer, and
+  it's for the highest. No other run gets one.
+ on every run,** and it's proved that no equilibrium can skip the check:
 - Energy going down and coming up agree within the tolerance, at the top and at every edge, for the
   radiation of the temperatures that are reported. Inside a convecting region, the convective flow is
   taken to be whatever radiation leaves over, so it's the region as a whole that's checked.
@@ -171,8 +202,7 @@ which has a list under the name of each flux that you gave.
 
 The proofs are about runs that finish, and don't rule out a panic. They take the physics and the
 search as given, so they'd hold with a wrong formula for a flux, or a search that always gave up.
-**So "no equilibrium" doesn't prove that there's none.** The search is known to give up on some humid
-columns of over 100 layers that have one (see REVIEWS.md).
+**So "no equilibrium" doesn't prove that there's none.** See the search's limits above.
 The tolerance is in W/m², so the check says little about the temperature of a nearly clear layer.
 
 **Only tested:**
@@ -182,7 +212,9 @@ The tolerance is in W/m², so the check says little about the temperature of a n
   change to each absorber. Five lifts along the moist adiabat are also held to within 1e-6 K of a
   much finer integration.
 - That a valid input is accepted, that the search finds an equilibrium when there is one, and which
-  one it finds if there are several.
+  one it finds if there are several. Steamy, swinging, smoky and hazy columns with no convection are
+  compared with a march in short steps, and humid grids of up to 220 levels have to settle.
+- That a `model` that's `null` is refused, and the wording of the warning, with its layer's number.
 - That the search goes as far as rounding allows, in thin layers too. Gray columns are held to
   1e-10 W/m².
 - That a failure gets the right exit code: 1 if no equilibrium was found, 2 for bad input and 3 for
