@@ -142,7 +142,7 @@ a temperature by over 5%. If the column hasn't settled, it starts again with up 
 
 - **It gives up after those,** and says that the temperatures didn't settle. That's meant for a column
   that keeps oscillating, as one can when vapor absorbs much sunlight, but one whose swings die away
-  very slowly can be told so too. Giving up takes seconds for 40 layers, and about a minute for 137.
+  very slowly can be told so too. Giving up takes seconds for 40 layers, and 20 s or more for 137.
 - **It can land on the wrong one of several equilibria,** since its steps are longer than a real
   column's. That's the one that's printed, or judged out of range. It happened in about 1 of 200 random
   columns whose vapor absorbs sunlight, and in a fine grid of steamy layers. A layer can be off by over
@@ -192,7 +192,8 @@ a temperature by over 5%. If the column hasn't settled, it starts again with up 
   exactly 0.
 - A printed report gets one warning of pure steam just when either equilibrium has such a layer, and
   it's for the highest. No other run gets one.
- on every run,** and it's proved that no equilibrium can skip the check:
+
+**Checked on every run,** and it's proved that no equilibrium can skip the check:
 - Energy going down and coming up agree within the tolerance, at the top and at every edge, for the
   radiation of the temperatures that are reported. Inside a convecting region, the convective flow is
   taken to be whatever radiation leaves over, so it's the region as a whole that's checked.
