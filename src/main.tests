@@ -1,23 +1,10 @@
 // These tests run the real main on a simulated machine.
 import json
 import server/scenarios { CommandResult, run_command }
+import ./command/helpers { refusal, slab }
 import ./radiation { Stream }
 
-fn with_tool(scene: fn()) { scenarios.run(main, autostart: false, scene) }
-
-fn refusal(exit_code: Int, message: Str) -> CommandResult {
-  CommandResult { exit_code, stderr: "column-equilibrium: {message}\n" }
-}
-
-const slab = """
-  \{
-    "pressure_edges_hpa": [0, 200, 500, 1000],
-    "sunlight_w_m2": 320,
-    "surface_albedo": 0.25,
-    "absorbers_kg_kg": \{"gas": 0.001},
-    "infrared_bands": [\{"absorption": \{"gas": \{"m2_kg": 0.1}}}]
-  }
-  """
+pub fn with_tool(scene: fn()) { scenarios.run(main, autostart: false, scene) }
 
 fn run_edited(source: Str, before: Str, after: Str) -> CommandResult {
   run_command("", input: source.replace(before, after))
@@ -39,52 +26,7 @@ test "a column with no convection says so" with scenarios {
   })
 }
 
-test "input that can't be used exits with 2" with scenarios {
-  with_tool(() => {
-    expect run_command("x") == refusal(2, `"x": no such file or folder`)
-    expect run_edited(slab, "500", "200") == refusal(
-      2,
-      "pressure_edges_hpa: must rise strictly from the top down, but item [2] doesn't",
-    )
-    expect run_edited(slab, "[0, ", "[-1, ")
-      == refusal(2, "pressure_edges_hpa: can't start below 0")
-    expect run_edited(slab, ", 200, 500, 1000", "") == refusal(
-      2,
-      "pressure_edges_hpa: needs at least two pressures, the top and the bottom of a layer",
-    )
-    expect run_edited(slab, "0.25", "1.25") == refusal(2, "surface_albedo: must be from 0 to 1")
-    expect run_edited(slab, "320", "-1") == refusal(2, "sunlight_w_m2: can't be negative")
-    expect run_edited(slab, "0.001", "[0.001, 2, 0]")
-      == refusal(2, "absorbers_kg_kg.gas[1]: must be from 0 to 1")
-    expect run_edited(slab, "320", "1e999") == refusal(2, "sunlight_w_m2: is out of range")
-    expect run_edited(slab, "320,", "320")
-      == refusal(2, "the input must be JSON, but has a syntax error at line 4, column 3")
-    expect run_edited(slab, "320,", `320, "zenith": 1,`) == refusal(
-      2,
-      "zenith: line 3: the name at column 25 isn't allowed here. Did you mean cos_zenith?",
-    )
-  })
-}
-
 fn run_with_field(field: Str) -> CommandResult { run_edited(slab, "320,", "320, {field},") }
-
-test "each optional setting is refused just past its limit" with scenarios {
-  with_tool(() => {
-    expect run_with_field(`"cos_zenith": 0`)
-      == refusal(2, "cos_zenith: must be above 0 and at most 1")
-    expect run_with_field(`"cos_zenith": 1.001`)
-      == refusal(2, "cos_zenith: must be above 0 and at most 1")
-    expect run_with_field(`"tolerance_w_m2": 0`) == refusal(2, "tolerance_w_m2: must be above 0")
-    expect run_with_field(`"temperature_range_k": {"low": 49.9}`)
-      == refusal(2, "temperature_range_k.low: must be from 50 to 1000")
-    expect run_with_field(`"temperature_range_k": {"high": 1000.1}`)
-      == refusal(2, "temperature_range_k.high: must be from 50 to 1000")
-    expect run_with_field(`"temperature_range_k": {"low": 300, "high": 300}`)
-      == refusal(2, "temperature_range_k: low must be below high")
-    expect run_with_field(`"cos_zenith": 1, "temperature_range_k": {"low": 50, "high": 1000}`)
-      == CommandResult { stdout: slab_report.utf8_lossy() }
-  })
-}
 
 test "a column with no equilibrium exits with 1, says why and prints nothing" with scenarios {
   with_tool(() => {
@@ -368,8 +310,6 @@ test "whatever is given as the model is either compared or refused by name" (mod
 
 test "any other null counts as left out" with scenarios {
   with_tool(() => {
-    expect run_with_field(`"change": null, "humidity": null`)
-      == CommandResult { stdout: slab_report.utf8_lossy() }
     expect run_model_with("vapor_kg_kg", "null") == run_model(close_model)
     expect run_model_with("solar_up_w_m2", "null") == run_model(close_model)
   })

@@ -1,0 +1,44 @@
+// What the tests of the whole command share. They run the real main on a simulated machine, and
+// each file in this folder has one subject.
+import json
+import server/scenarios { CommandResult, run_command }
+
+// Three gray layers, of which the lowest convects. golden/slab.txt is its report.
+pub const slab = """
+  \{
+    "pressure_edges_hpa": [0, 200, 500, 1000],
+    "sunlight_w_m2": 320,
+    "surface_albedo": 0.25,
+    "absorbers_kg_kg": \{"gas": 0.001},
+    "infrared_bands": [\{"absorption": \{"gas": \{"m2_kg": 0.1}}}]
+  }
+  """
+
+const example_files = embed "../../examples/"
+const golden_files = embed "../golden/"
+
+pub fn example(name: Str) -> Text { file_in(example_files, name) }
+
+pub fn golden(name: Str) -> Text { file_in(golden_files, name) }
+
+fn file_in(folder: [(Str, [u8])], name: Str) -> Text {
+  (folder.first_where(file => file.0 == name) else panic("no such file")).1.utf8_lossy()
+}
+
+// Adds or replaces fields of a JSON object. They're written as they would be between its braces.
+pub fn with_fields(object: Str, fields: Str) -> Text {
+  var edited = json.parse(object).tree()
+  given = json.parse("\{{fields}}")
+  for field in given.root().entries() { _ = edited.put(field.name, field.value.tree()) }
+  edited.json()
+}
+
+pub fn run_column(column: Str) -> CommandResult { run_command("", input: column) }
+
+pub fn run_with(column: Str, fields: Str) -> CommandResult {
+  run_column(with_fields(column, fields))
+}
+
+pub fn refusal(exit_code: Int, message: Str) -> CommandResult {
+  CommandResult { exit_code, stderr: "column-equilibrium: {message}\n" }
+}
