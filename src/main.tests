@@ -1,7 +1,7 @@
 // These tests run the real main on a simulated machine.
 import json
 import server/scenarios { CommandResult, run_command }
-import ./command/helpers { refusal, slab }
+import ./command/helpers { refusal, runaway_cause, slab, steam_warning }
 import ./radiation { Stream }
 
 pub fn with_tool(scene: fn()) { scenarios.run(main, autostart: false, scene) }
@@ -28,41 +28,7 @@ test "a column with no convection says so" with scenarios {
 
 fn run_with_field(field: Str) -> CommandResult { run_edited(slab, "320,", "320, {field},") }
 
-test "a column with no equilibrium exits with 1, says why and prints nothing" with scenarios {
-  with_tool(() => {
-    expect run_edited(slab, "320", "3200")
-      == refusal(1, "no equilibrium: temperatures go out of range: the surface rises above 373 K")
-    expect run_edited(slab, "320", "1")
-      == refusal(1, "no equilibrium: temperatures go out of range: layer 1 falls below 100 K")
-
-    expect run_edited(slab, "320", "0")
-      == refusal(1, "no equilibrium: temperatures go out of range: layer 1 falls below 100 K")
-
-    strict = run_edited(slab, "320,", `320, "tolerance_w_m2": 1e-300,`)
-    expect strict.exit_code == 1 and strict.stdout == ""
-    expect strict.stderr.ends_with("W/m2, which is over the tolerance of 1e-300\n")
-  })
-}
-
 const steamy: [u8] = embed "../examples/runaway.json"
-
-const runaway = "moisture feedback drives temperatures out of range: the surface rises above 373 K"
-
-test "a runaway says so, and gives no profile" with scenarios {
-  with_tool(() => {
-    expect run_edited(steamy.utf8_lossy(), "500", "300").exit_code == 0
-    expect run_command("", input: steamy) == refusal(1, "no equilibrium: {runaway}")
-  })
-}
-
-test "a runaway after the change gives no profile either" with scenarios {
-  with_tool(() => {
-    drier = steamy.utf8_lossy().replace("500", "380").replace(`"relative": 1}`, `"relative": 0.1}`)
-    expect run_command("", input: drier).exit_code == 0
-    expect run_edited(drier, "0.25,", `0.25, "change": {"absorber": "h2o", "factor": 10},`)
-      == refusal(1, "no equilibrium with h2o x 10: {runaway}")
-  })
-}
 
 const earth: [u8] = embed "../examples/earth.json"
 const earth_report: [u8] = embed "golden/earth.txt"
@@ -71,17 +37,6 @@ test "the example is read from a file, and its response is printed" with scenari
   with_tool(() => {
     scenarios.write_file("earth.json", earth)
     expect run_command("earth.json") == CommandResult { stdout: earth_report.utf8_lossy() }
-  })
-}
-
-test "feedback is named though the column is further out of range at its other end" with scenarios {
-  with_tool(() => {
-    range = `"temperature_range_k": {"low": 220, "high": 285}`
-    expect run_edited(earth.utf8_lossy(), "340,", "340, {range},") == refusal(
-      1,
-      "no equilibrium: moisture feedback drives temperatures out of range: "
-        + "the surface rises above 285 K",
-    )
   })
 }
 
@@ -100,73 +55,6 @@ test "--json gives every number in full" with scenarios {
 
     plain = run_command("--json", input: slab).stdout
     expect plain.contains(`"response": null`) and plain.contains(`"label": "convective"`)
-  })
-}
-
-// Vapor high up shades the air below, which cools and then lets the air above dry out again.
-const restless = """
-  \{
-    "pressure_edges_hpa": [0.01, 0.14, 0.5, 2, 6, 80, 300, 1000],
-    "sunlight_w_m2": 180,
-    "cos_zenith": 0.3,
-    "surface_albedo": 0.4,
-    "humidity": \{"relative": 0.55},
-    "absorbers_kg_kg": \{"a": 4e-4, "b": 2e-8},
-    "infrared_bands": [
-      \{"to_cm": 650, "absorption": \{"h2o": \{"m2_kg": 4000}}},
-      \{"from_cm": 650, "absorption": \{"b": \{"m2_kg": 700}}}
-    ],
-    "solar_bands": [
-      \{"share": 0.244, "absorption": \{"h2o": \{"m2_kg": 90}}},
-      \{"share": 0.05, "absorption": \{"a": \{"m2_kg": 400, "pressure_exponent": 1}}}
-    ]
-  }
-  """
-
-test "a column that keeps oscillating isn't called an equilibrium" with scenarios {
-  with_tool(() => {
-    expect run_command("", input: restless)
-      == refusal(1, "no equilibrium: the search ended before the temperatures settled")
-  })
-}
-
-const settling_files = embed "golden/settling/"
-
-fn settling_file(name: Str) -> Text { file_in(settling_files, name) }
-
-test "a change that takes a layer just out of pure steam gets both profiles" with scenarios {
-  with_tool(() => {
-    source = settling_file("halved_haze.json")
-    expect run_command("", input: source)
-      == CommandResult { stdout: settling_file("halved_haze.txt"), stderr: steam_warning(1) }
-    for other in [
-      `"factor": 0.46}, "convection": "off"`,
-      `"factor": 0.61}, "convection": "moist"`,
-    ] {
-      expect run_edited(source, `"factor": 0.5}`, other).exit_code == 0
-    }
-  })
-}
-
-test "a column is judged where it settles, though its surface passes 20 K on the way"
-    with scenarios {
-  with_tool(() => {
-    source = settling_file("smoky.json")
-    expect run_command("", input: source) == CommandResult { stdout: settling_file("smoky.txt") }
-
-    // With half the sunlight, the surface settles at 90.0 K.
-    dim = source.replace(`"sunlight_w_m2": 100`, `"sunlight_w_m2": 50`)
-    expect run_command("", input: dim)
-      == refusal(1, "no equilibrium: temperatures go out of range: the surface falls below 100 K")
-    expect run_edited(dim, "0.3,", `0.3, "temperature_range_k": {"low": 80},`).stdout
-      .contains("Surface             90.0")
-  })
-}
-
-test "so is one whose haze passes 2000 K before vapor comes to shade it" with scenarios {
-  with_tool(() => {
-    shaded = run_command("", input: settling_file("shaded.json"))
-    expect shaded.stderr == "" and shaded.stdout.contains("Surface             290.555 K\n")
   })
 }
 
@@ -230,7 +118,7 @@ test "a runaway fails as it does with no model, unless the model has a mistake" 
   with_tool(() => {
     valid = `"temperatures_k": [250, 250, 250, 250, 250, 250, 250], "surface_temperature_k": 288`
     expect run_command("", input: with_model(steamy.utf8_lossy(), valid))
-      == refusal(1, "no equilibrium: {runaway}")
+      == refusal(1, "no equilibrium: {runaway_cause}")
 
     short = `"infrared_up_w_m2": [300, 300, 300, 300, 300, 300, 300]`
     expect run_command("", input: with_model(steamy.utf8_lossy(), "{valid}, {short}"))
@@ -524,10 +412,6 @@ test "levels give all that their edges do, in the tables and in --json" (
 
 const high_top: [u8] = embed "golden/high_top.json"
 const high_top_report: [u8] = embed "golden/high_top.txt"
-
-fn steam_warning(layer: Int) -> Text {
-  "column-equilibrium: warning: humidity makes pure steam in layer {layer}\n"
-}
 
 test "pure steam gets one warning, and the same report" with scenarios {
   with_tool(() => {

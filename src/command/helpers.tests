@@ -42,3 +42,11 @@ pub fn run_with(column: Str, fields: Str) -> CommandResult {
 pub fn refusal(exit_code: Int, message: Str) -> CommandResult {
   CommandResult { exit_code, stderr: "column-equilibrium: {message}\n" }
 }
+
+// Why examples/runaway.json has no equilibrium.
+pub const runaway_cause =
+  "moisture feedback drives temperatures out of range: the surface rises above 373 K"
+
+pub fn steam_warning(layer: Int) -> Text {
+  "column-equilibrium: warning: humidity makes pure steam in layer {layer}\n"
+}
