@@ -1,7 +1,7 @@
 // These tests run the real main on a simulated machine.
 import json
 import server/scenarios { CommandResult, run_command }
-import ./command/helpers { refusal, runaway_cause, slab, steam_warning }
+import ./command/helpers { refusal, slab, steam_warning }
 import ./radiation { Stream }
 
 pub fn with_tool(scene: fn()) { scenarios.run(main, autostart: false, scene) }
@@ -25,8 +25,6 @@ test "a column with no convection says so" with scenarios {
     expect printed.contains("Convecting regions  none\n")
   })
 }
-
-fn run_with_field(field: Str) -> CommandResult { run_edited(slab, "320,", "320, {field},") }
 
 const steamy: [u8] = embed "../examples/runaway.json"
 
@@ -66,64 +64,8 @@ fn with_model(source: Str, fields: Str) -> Text {
 
 fn run_model(fields: Str) -> CommandResult { run_command("", input: with_model(slab, fields)) }
 
-test "a mistake in the model's temperatures names its field" with scenarios {
-  with_tool(() => {
-    expect run_model(`"surface_temperature_k": 288`)
-      == refusal(2, "model.temperatures_k: is needed")
-    expect run_model(`"temperatures_k": [220, 240, 270]`)
-      == refusal(2, "model.surface_temperature_k: is needed")
-    expect run_model(`"temperatures_k": 250, "surface_temperature_k": 288`)
-      == refusal(2, "model.temperatures_k: must be a list")
-    expect run_model(close_model.replace("240, ", ""))
-      == refusal(2, "model.temperatures_k: has 2 values for 3 layers")
-    expect run_model(close_model.replace("240", "240, 250"))
-      == refusal(2, "model.temperatures_k: has 4 values for 3 layers")
-    for kelvin in ["49.9", "1000.1"] {
-      expect run_model(close_model.replace("240", kelvin))
-        == refusal(2, "model.temperatures_k[1]: must be from 50 to 1000")
-      expect run_model(close_model.replace("286.5", kelvin))
-        == refusal(2, "model.surface_temperature_k: must be from 50 to 1000")
-    }
-  })
-}
-
 fn run_model_with(field: Str, value: Str) -> CommandResult {
   run_model("{close_model}, {json.quote(field)}: {value}")
-}
-
-test "so does one in its vapor, its fluxes or its limits" with scenarios {
-  with_tool(() => {
-    expect run_model_with("vapor_kg_kg", "[0]")
-      == refusal(2, "model.vapor_kg_kg: has 1 value for 3 layers")
-    expect run_model_with("vapor_kg_kg", "1.5")
-      == refusal(2, "model.vapor_kg_kg: must be from 0 to 1")
-    for flux in ["solar_down_w_m2", "solar_up_w_m2", "infrared_down_w_m2", "infrared_up_w_m2"] {
-      expect run_model_with(flux, "[]") == refusal(2, "model.{flux}: has 0 values for 4 edges")
-      expect run_model_with(flux, "[1, 2, 3, 4, 5]")
-        == refusal(2, "model.{flux}: has 5 values for 4 edges")
-      expect run_model_with(flux, "[1, 2, -3, 4]")
-        == refusal(2, "model.{flux}[2]: can't be negative")
-    }
-
-    for limit in ["within_k", "within_w_m2"] {
-      expect run_model_with(limit, "0") == refusal(2, "model.{limit}: must be above 0")
-    }
-
-    misspelled = run_model_with("solar_up", "[1, 2, 3, 4]")
-    expect misspelled.exit_code == 2 and misspelled.stderr.contains("model.solar_up: ")
-  })
-}
-
-test "a runaway fails as it does with no model, unless the model has a mistake" with scenarios {
-  with_tool(() => {
-    valid = `"temperatures_k": [250, 250, 250, 250, 250, 250, 250], "surface_temperature_k": 288`
-    expect run_command("", input: with_model(steamy.utf8_lossy(), valid))
-      == refusal(1, "no equilibrium: {runaway_cause}")
-
-    short = `"infrared_up_w_m2": [300, 300, 300, 300, 300, 300, 300]`
-    expect run_command("", input: with_model(steamy.utf8_lossy(), "{valid}, {short}"))
-      == refusal(2, "model.infrared_up_w_m2: has 7 values for 8 edges")
-  })
 }
 
 const model_files = embed "golden/models/"
@@ -173,33 +115,6 @@ test "--json has the comparison's fields, with just the fluxes that were given" 
     no_fluxes = run_command("--json", input: model_file("close.json"))
     expect no_fluxes.stdout.contains(`"flux_differences": {}`)
     expect run_command("--json", input: slab).stdout.contains(`"comparison": null`)
-  })
-}
-
-test "a null model is bad input, even if the column has no equilibrium" with scenarios {
-  source = each("{slab}", steamy.utf8_lossy()).replace("0.25,", `0.25, "model": null,`)
-  args = each("", "--json")
-  with_tool(() => {
-    expect run_command(args, input: source)
-      == refusal(2, "model: can't be null; leave it out to run with no comparison")
-  })
-}
-
-test "whatever is given as the model is either compared or refused by name" (model: json.Sample)
-    with scenarios {
-  with_tool(() => {
-    outcome = run_with_field(`"model": ` + json.encode(model.tree()))
-    if not outcome.stdout.contains("\nComparison with the model\n") {
-      expect outcome.exit_code == 2 and outcome.stdout == ""
-      expect outcome.stderr.starts_with("column-equilibrium: model")
-    }
-  })
-}
-
-test "any other null counts as left out" with scenarios {
-  with_tool(() => {
-    expect run_model_with("vapor_kg_kg", "null") == run_model(close_model)
-    expect run_model_with("solar_up_w_m2", "null") == run_model(close_model)
   })
 }
 

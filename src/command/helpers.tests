@@ -50,3 +50,14 @@ pub const runaway_cause =
 pub fn steam_warning(layer: Int) -> Text {
   "column-equilibrium: warning: humidity makes pure steam in layer {layer}\n"
 }
+
+// `model` is a JSON object.
+pub fn with_model(column: Str, model: Str) -> Text { with_fields(column, `"model": ` + model) }
+
+// A model that agrees with the slab.
+pub const close_model = `{"temperatures_k": [223.5, 240, 271.5], "surface_temperature_k": 286.5}`
+
+// Runs the slab with its close model, in which these fields are set.
+pub fn run_model_with(fields: Str) -> CommandResult {
+  run_column(with_model(slab, with_fields(close_model, fields)))
+}
