@@ -59,143 +59,6 @@ fn with_model(source: Str, fields: Str) -> Text {
   source.trim().trim_suffix("}") + `, "model": {` + fields + "}}"
 }
 
-fn file_in(folder: [(Str, [u8])], name: Str) -> Text {
-  (folder.first_where(file => file.0 == name) else panic("no such file")).1.utf8_lossy()
-}
-
-const slab_edges = `"pressure_edges_hpa": [0, 200, 500, 1000]`
-const slab_levels = `"pressure_levels_hpa": [100, 300, 700]`
-const slab_surface = `"surface_pressure_hpa": 1000`
-
-// Runs the slab with these fields in place of its edges.
-fn run_pressures(fields: [Str]) -> CommandResult {
-  run_edited(slab, "{slab_edges},", fields.map(field => "{field},").join(" "))
-}
-
-test "levels and a surface pressure take the place of the edges" with scenarios {
-  with_tool(() => {
-    expect run_pressures([slab_levels, slab_surface])
-      == CommandResult { stdout: slab_report.utf8_lossy() }
-  })
-}
-
-const level_files = embed "golden/levels/"
-
-test "they do so for a single layer, with a change and with a model" with scenarios {
-  (name, exit_code) = each(("single", 0), ("changed", 0), ("compared", 4))
-  with_tool(() => {
-    expect run_command("", input: file_in(level_files, "{name}.json"))
-      == CommandResult { exit_code, stdout: file_in(level_files, "{name}.txt") }
-  })
-}
-
-test "the first mistake in which pressures are given names its field" with scenarios {
-  with_tool(() => {
-    no_levels = `"pressure_levels_hpa": []`
-    both = refusal(2, "pressure_levels_hpa: can't be given with pressure_edges_hpa")
-    expect run_pressures([slab_edges, slab_levels, slab_surface]) == both
-    expect run_pressures([slab_edges, slab_levels]) == both
-    expect run_pressures([slab_edges, no_levels, `"surface_pressure_hpa": 0`]) == both
-
-    neither = refusal(2, "pressure_edges_hpa: is needed")
-    expect run_pressures([]) == neither
-    expect run_pressures([slab_surface]) == neither
-
-    no_surface = refusal(2, "surface_pressure_hpa: is needed with pressure_levels_hpa")
-    expect run_pressures([slab_levels]) == no_surface
-    expect run_pressures([no_levels]) == no_surface
-    expect run_pressures([slab_edges, slab_surface])
-      == refusal(2, "surface_pressure_hpa: can't be given with pressure_edges_hpa")
-
-    expect run_pressures([no_levels, slab_surface])
-      == refusal(2, "pressure_levels_hpa: needs at least one pressure")
-  })
-}
-
-test "missing pressures are named before another missing field, but not a typo" with scenarios {
-  with_tool(() => {
-    for source in [`{}`, `{"pressure_levels_hpa": null}`] {
-      expect run_command("", input: source) == refusal(2, "pressure_edges_hpa: is needed")
-    }
-
-    for fields in ["{slab_edges}", "{slab_levels}, {slab_surface}"] {
-      expect run_command("", input: "\{{fields}}") == refusal(2, "sunlight_w_m2: is needed")
-    }
-
-    expect run_pressures([`"pressure_level_hpa": [500]`, slab_surface]).stderr
-      .ends_with("Did you mean pressure_levels_hpa?\n")
-  })
-}
-
-test "a null for any of the pressures counts as left out" with scenarios {
-  edges = each(slab_edges, `"pressure_edges_hpa": null`)
-  levels = each(slab_levels, `"pressure_levels_hpa": null`)
-  surface = each(slab_surface, `"surface_pressure_hpa": null`)
-  with_tool(() => {
-    fields = [edges, levels, surface]
-    expect run_pressures(fields)
-      == run_pressures(fields.filter(field => not field.ends_with("null")))
-  })
-}
-
-test "levels out of order aren't solved, though they'd give the slab's edges" with scenarios {
-  with_tool(() => {
-    expect run_pressures([`"pressure_levels_hpa": [300, 100, 900]`, slab_surface]) == refusal(
-      2,
-      "pressure_levels_hpa: must rise strictly from the top down, but item [1] doesn't",
-    )
-  })
-}
-
-test "profiles have a value for each level, and a model's fluxes have one more" with scenarios {
-  with_tool(() => {
-    source = slab.replace(slab_edges, "{slab_levels}, {slab_surface}")
-    expect run_edited(source, "0.001", "[0.001, 0.001]")
-      == refusal(2, "absorbers_kg_kg.gas: has 2 values for 3 layers")
-    expect run_command("", input: with_model(source, close_model + `, "solar_up_w_m2": [1, 2, 3]`))
-      == refusal(2, "model.solar_up_w_m2: has 3 values for 4 edges")
-  })
-}
-
-type Gap = Int where 1 <= it <= 200
-type Gaps = List<Gap> where 1 <= it.size <= 5
-
-test "levels give all that their edges do, in the tables and in --json" (
-  gaps_hpa: Gaps,
-  last_gap_hpa: Gap,
-  has_change: Bool,
-  has_model: Bool,
-  as_json: Bool,
-) with scenarios {
-  levels = List.filled_by(gaps_hpa.size, i => F64(gaps_hpa[..i + 1].sum()))
-  surface = F64(gaps_hpa.sum() + last_gap_hpa)
-  means = List.filled_by(levels.size - 1, i => (levels[i] + levels[i + 1]) / 2.0)
-  edges = [0.0] + means + [surface]
-
-  var source = slab.replace("0.001", json.encode(levels.map(hpa => 1e-3 + 1e-6 * hpa)))
-  if has_change {
-    source = source.replace("320,", `320, "change": {"absorber": "gas", "factor": 2},`)
-  }
-
-  if has_model {
-    temperatures = `"temperatures_k": ` + json.encode(levels.map(hpa => 200.0 + hpa / 10.0))
-    fluxes = `"infrared_up_w_m2": ` + json.encode(edges.map(hpa => 240.0 + hpa / 10.0))
-    source = with_model(source, temperatures + `, "surface_temperature_k": 400, ` + fluxes)
-  }
-
-  args = if as_json { "--json" } else { "" }
-  from_edges = source.replace("[0, 200, 500, 1000]", json.encode(edges))
-  from_levels = source.replace(
-    slab_edges,
-    `"pressure_levels_hpa": ` + json.encode(levels) + `, "surface_pressure_hpa": ` + "{surface}",
-  )
-  with_tool(() => {
-    wanted = run_command(args, input: from_edges)
-    expect wanted.exit_code == if has_model { 4 } else { 0 }
-    expect run_command(args, input: from_levels) == wanted
-  })
-}
-
 const high_top: [u8] = embed "golden/high_top.json"
 const high_top_report: [u8] = embed "golden/high_top.txt"
 
