@@ -4,9 +4,9 @@
 import ./experiment
 import ./input { Absorption, Change, Humidity, InfraredBand, Input, SolarBand }
 import ./report { Report }
+import ./samples { Tenths }
 import ./summary { Summary }
 
-type Tenths = Int where 0 <= it <= 10
 type Thickness = Int where 10 <= it <= 30  // compared with the other layers'
 type Layers = List<Layer> where 1 <= it.size <= 6
 type Slope = lapse(Tenths) | moist | dry | off

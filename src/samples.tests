@@ -2,6 +2,9 @@
 import ./air
 import ./input { Absorption, Humidity, InfraredBand, Input, SolarBand }
 
+// How far along its span a generated quantity is.
+pub type Tenths = Int where 0 <= it <= 10
+
 pub fn absorbing(name: Str, m2_kg: input.NonNegative) -> Map<Text, Absorption> {
   Map.of_pairs([("{name}", Absorption { m2_kg })])
 }

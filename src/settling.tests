@@ -6,7 +6,7 @@ import ./column { Column }
 import ./experiment
 import ./input { Absorption, Change, Humidity, InfraredBand, Input, SolarBand }
 import ./radiation { radiation_at }
-import ./samples { absorbing }
+import ./samples { Tenths, absorbing }
 
 // The share of its temperature by which a level warms in one step, if it absorbs and doesn't emit.
 const pace = 0.025
@@ -50,8 +50,6 @@ fn compare_with_march(given: Input) {
 fn expect_near(found: [F64], marched: [F64]) {
   for level, kelvin in found { expect kelvin.is_near(marched[level], 0.01) }
 }
-
-type Tenths = Int where 0 <= it <= 10
 
 fn broadened(name: Str, m2_kg: input.NonNegative) -> Map<Text, Absorption> {
   Map.of_pairs([("{name}", Absorption { m2_kg, pressure_exponent: 1.0 })])
