@@ -23,28 +23,15 @@ test "a change that leaves a layer clear is a mistake in the input" {
 }
 
 // With half its co2, this column has one equilibrium near 306 K and another near 343 K.
-const two_branches = """
-  \{
-    "pressure_edges_hpa": [0.1, 527, 781, 924, 1013.25],
-    "sunlight_w_m2": 309,
-    "surface_albedo": 0.08,
-    "cos_zenith": 0.36,
-    "absorbers_kg_kg": \{"co2": 0.000164},
-    "humidity": \{"relative": [0.49, 0.68, 0.28, 0.49], "minimum_kg_kg": 3e-6},
-    "infrared_bands": [
-      \{"absorption": \{"co2": \{"m2_kg": 0.465, "pressure_exponent": 0.5}, "h2o": \{"m2_kg": 0.109}}}
-    ],
-    "solar_bands": [\{"share": 0.25, "absorption": \{"h2o": \{"m2_kg": 0.00186}}}]
-  }
-  """
+const two_branches: [u8] = embed "golden/settling/two_branches.json"
 
 test "a changed column keeps to the first equilibrium's branch, and a new one starts cold" {
   given = input.parse(two_branches)
-  results = run(scaled(given, "co2", 0.5))
+  results = run(given)
   changed = results.changed else panic("a change was asked for")
   expect (changed.found.surface_k() - results.base.surface_k()).is_near(-0.193, 1e-3)
 
-  from_cold = run(change.apply(given, changed.change)).base
+  from_cold = run(Input { ..change.apply(given, changed.change), change: none }).base
   expect (from_cold.surface_k() - results.base.surface_k()).is_near(-37.503, 1e-3)
 }
 

@@ -21,6 +21,13 @@ test "a column with no convection says so" with scenarios {
   })
 }
 
+test "a column that convects aloft and from the surface lists both regions" with scenarios {
+  with_tool(() => {
+    scenarios.write_file("column.json", golden("two_regions.json"))
+    expect run_command("column.json") == CommandResult { stdout: golden("two_regions.txt") }
+  })
+}
+
 test "the example is read from a file, and its response is printed" with scenarios {
   with_tool(() => {
     scenarios.write_file("earth.json", example("earth.json"))

@@ -17,6 +17,13 @@ test "a change that takes a layer just out of pure steam gets both profiles" wit
   })
 }
 
+test "a change keeps to its branch at 343 K, though from cold it would reach 306 K" with scenarios {
+  with_tool(() => {
+    expect run_column(golden("settling/two_branches.json"))
+      == CommandResult { stdout: golden("settling/two_branches.txt") }
+  })
+}
+
 test "a column is judged where it settles, though its surface passes 20 K on the way"
     with scenarios {
   with_tool(() => {
@@ -34,7 +41,7 @@ test "a column is judged where it settles, though its surface passes 20 K on the
 
 test "a haze that passes 2000 K before vapor comes to shade it settles in range" with scenarios {
   with_tool(() => {
-    shaded = run_column(golden("settling/shaded.json"))
-    expect shaded.stderr == "" and shaded.stdout.contains("Surface             290.555 K\n")
+    expect run_column(golden("settling/shaded.json"))
+      == CommandResult { stdout: golden("settling/shaded.txt") }
   })
 }

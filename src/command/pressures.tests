@@ -59,9 +59,12 @@ test "the first mistake in which pressures are given names its field" with scena
 
 test "missing pressures are named before another missing field, but not a typo" with scenarios {
   with_tool(() => {
-    for column in [`{}`, `{"pressure_levels_hpa": null}`] {
+    for column in [`{}`, `{"surface_albedo": 0.3}`, `{"pressure_levels_hpa": null}`] {
       expect run_column(column) == refusal(2, "pressure_edges_hpa: is needed")
     }
+
+    // A later mistake in the model doesn't change that.
+    expect run_column(`{"model": {}, "model": {}}`) == refusal(2, "pressure_edges_hpa: is needed")
 
     for fields in ["{slab_edges}", "{slab_levels}, {slab_surface}"] {
       expect run_column("\{{fields}}") == refusal(2, "sunlight_w_m2: is needed")

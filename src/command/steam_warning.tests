@@ -24,6 +24,13 @@ test "pure steam gets one warning, and the same report" with scenarios {
   })
 }
 
+test "steam that only the changed column has gets the warning" with scenarios {
+  with_tool(() => {
+    expect run_column(golden("steam_after_change.json"))
+      == CommandResult { stdout: golden("steam_after_change.txt"), stderr: steam_warning(2) }
+  })
+}
+
 test "the warning names the highest layer that either equilibrium shows as all vapor" (
   humidities: [Tenths; 5],
   factor: Tenths,
