@@ -31,7 +31,7 @@ test "a temperature at any level agrees up to its limit, and no further" {
   expect not compare(given, Model { ..model, within_k: 0.499999999 }).agrees
 }
 
-test "so does a flux in any stream, at any edge" {
+test "a flux in any stream, at any edge, agrees up to its limit, and no further" {
   given = gray(2, 1.0)
   flows = experiment.run(given).base.flows
   (stream, edge) = (each(Stream.all), each(0..3))
@@ -97,7 +97,9 @@ test "the worst temperature is the largest in size, and the highest of those" (d
     == WorstTemperature { level, difference_k: F64(drawn[level]) }
 }
 
-test "so is the worst flux, and then it's in the first stream" (drawn: [[Small; 3]?; 4]) {
+test "the worst flux is the largest in size, then the highest, and then in the first stream" (
+  drawn: [[Small; 3]?; 4],
+) {
   lists = drawn.map(stream => stream.map(edges => edges.map(small => F64(small))))
   var comparison = two_layers()
   comparison.flux_differences = Fluxes {

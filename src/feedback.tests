@@ -91,7 +91,7 @@ test "blame doesn't depend on how strongly vapor absorbs" {
   expect hazy_verdict(960.0, 0.1 * 2.0.powi(each(0..=21)), 0.7) == :feedback
 }
 
-test "a runaway is blamed on feedback from a warm start too, as after a change" {
+test "a runaway is blamed on feedback from a warm start, as after a change" {
   column = Column(Input { ..humid(2, 1.0, 10.0.powi(each(-1..=9))), sunlight_w_m2: 900.0 })
   warm = State { temperatures_k: [280.0, 320.0, 340.0], mixed: [false, false] }
   expect equilibrium.solve(column, warm) fails NoEquilibrium.out_of_range(_)

@@ -30,8 +30,9 @@ data Case {
   changed: Absorber,
 }
 
-// A case in physical units. Its amounts are in kg/kg, apart from the relative humidities.
-data Model {
+// The plain model's column, which is a case in physical units. Its amounts are in kg/kg, apart from
+// the relative humidities.
+data PlainColumn {
   edges_hpa: List<F64>,
   sunlight: F64,
   albedo: F64,
@@ -48,13 +49,13 @@ data Model {
 const cut_cm = 700.0
 
 // With `is_changed`, the case's changed absorber is scaled.
-fn Model.new(case: Case, is_changed: Bool) -> Model {
+fn PlainColumn.new(case: Case, is_changed: Bool) -> PlainColumn {
   factors = Absorber.all.map(a => if is_changed and a == case.changed { a.factor } else { 1.0 })
   [gas, haze, h2o] = factors else panic("there are three absorbers")
   top_hpa = 2.0 * F64(case.top)
   depth_hpa = 1000.0 - 20.0 * F64(case.surface) - top_hpa
   whole = case.layers.sum(layer => F64(layer.thickness))
-  Model {
+  PlainColumn {
     edges_hpa: List.filled_by(case.layers.size + 1, edge => {
       top_hpa + depth_hpa * case.layers[..edge].sum(layer => F64(layer.thickness)) / whole
     }),
@@ -75,15 +76,15 @@ fn Model.new(case: Case, is_changed: Bool) -> Model {
 }
 
 // A column with a level at each of this one's middles, and the edges that follow from those.
-fn Model.by_levels(self) -> Model {
+fn PlainColumn.by_levels(self) -> PlainColumn {
   levels_hpa = List.filled_by(@surface(), layer => @pressure(layer))
   means_hpa = List.filled_by(@surface() - 1, i => (levels_hpa[i] + levels_hpa[i + 1]) / 2.0)
-  Model { ..self, edges_hpa: [0.0] + means_hpa + [@edges_hpa[@surface()]], levels_hpa }
+  PlainColumn { ..self, edges_hpa: [0.0] + means_hpa + [@edges_hpa[@surface()]], levels_hpa }
 }
 
 fn by_layer(values: [F64]) -> input.Profile { :by_layer(values.map(v => input.Fraction(v))) }
 
-fn Model.input(self, changed: Absorber) -> Input {
+fn PlainColumn.input(self, changed: Absorber) -> Input {
   Input {
     pressure_edges_hpa: if @levels_hpa is none { @edges_hpa } else { none },
     pressure_levels_hpa: @levels_hpa,
@@ -119,13 +120,13 @@ fn Model.input(self, changed: Absorber) -> Input {
 }
 
 // The surface's level, which is also the number of layers.
-fn Model.surface(self) -> Int { @edges_hpa.size - 1 }
+fn PlainColumn.surface(self) -> Int { @edges_hpa.size - 1 }
 
-fn Model.pressure(self, level: Int) -> F64 {
+fn PlainColumn.pressure(self, level: Int) -> F64 {
   (@edges_hpa[level] + @edges_hpa[min(level + 1, @surface())]) / 2.0
 }
 
-fn Model.mass(self, layer: Int) -> F64 {
+fn PlainColumn.mass(self, layer: Int) -> F64 {
   (@edges_hpa[layer + 1] - @edges_hpa[layer]) * 100.0 / 9.80665
 }
 
@@ -133,7 +134,7 @@ fn saturated_hpa(kelvin: F64) -> F64 {
   6.112 * (2.501e6 / 461.5 * (1.0 / 273.15 - 1.0 / kelvin)).exp()
 }
 
-fn Model.vapor(self, layer: Int, kelvin: F64) -> F64 {
+fn PlainColumn.vapor(self, layer: Int, kelvin: F64) -> F64 {
   if @own_vapor is some(amounts) { return amounts[layer] }
   e = min(@humidities[layer] * saturated_hpa(kelvin), @pressure(layer))
   max(287.04 / 461.5 * e / (@pressure(layer) - (1.0 - 287.04 / 461.5) * e), @least_vapor)
@@ -160,7 +161,7 @@ fn Streams.infrared(self) -> F64 { @infrared_down - @infrared_up }
 fn Streams.net(self) -> F64 { @solar() + @infrared() }
 
 // The radiation at each edge.
-fn Model.streams(self, temperatures: [F64]) -> List<Streams> {
+fn PlainColumn.streams(self, temperatures: [F64]) -> List<Streams> {
   // The optical depth from the top to each edge, in the two infrared bands and the solar one.
   surface = @surface()
   var depths = List.filled(3, List.filled(surface + 1, 0.0))
@@ -200,7 +201,7 @@ fn passes(depths: [F64], from: Int, to: Int) -> F64 {
 }
 
 // Rising air's dT/dp, from the textbook's lapse rates in K/m and the hydrostatic equation.
-fn Model.slope(self, kelvin: F64, hpa: F64) -> F64 {
+fn PlainColumn.slope(self, kelvin: F64, hpa: F64) -> F64 {
   lapse_rate = match @convection {
     :lapse_rate_k_km(rate) => rate / 1000.0
     :dry => 9.80665 / 1004.0
@@ -217,7 +218,7 @@ fn Model.slope(self, kelvin: F64, hpa: F64) -> F64 {
 }
 
 // Lifts air to a layer from the level below, by Kutta's 3/8 rule in steps of pressure.
-fn Model.lift(self, layer: Int, below_k: F64) -> F64 {
+fn PlainColumn.lift(self, layer: Int, below_k: F64) -> F64 {
   var t = below_k, p = @pressure(layer + 1)
   while p > @pressure(layer) {
     next = max(0.94 * p, @pressure(layer))
@@ -240,7 +241,7 @@ const pace = 0.04
 // `rising` is the heat that convection carries up through each edge.
 data Steady { temperatures: List<F64>, rising: List<F64> }
 
-fn Model.march(self, start: [F64]) -> Steady {
+fn PlainColumn.march(self, start: [F64]) -> Steady {
   var temperatures = copy start, rising = List.filled(start.size, 0.0)
   for _ in 0..100_000 {
     before = copy temperatures
@@ -275,7 +276,7 @@ fn Steady.top(self) -> Int? {
   if edge < @rising.size - 1 { edge } else { none }
 }
 
-fn Model.compare(self, steady: Steady, summary: Summary) {
+fn PlainColumn.compare(self, steady: Steady, summary: Summary) {
   streams = @streams(steady.temperatures)
   expect summary.surface_temperature_k.is_near(steady.temperatures[@surface()], 1e-4)
   expect summary.convection_top_hpa == steady.top().map(edge => @edges_hpa[edge])
@@ -305,7 +306,7 @@ fn Model.compare(self, steady: Steady, summary: Summary) {
 }
 
 fn Case.compare(self, by_levels: Bool = false) {
-  var base = Model(self, is_changed: false), changed = Model(self, is_changed: true)
+  var base = PlainColumn(self, is_changed: false), changed = PlainColumn(self, is_changed: true)
   if by_levels {
     base = base.by_levels()
     changed = changed.by_levels()
@@ -332,12 +333,12 @@ test "a run agrees with the plain model, before and after the change" (case: Cas
   case.compare()
 }
 
-test "so does a run that's given levels" (case: Case) {
+test "a run that's given pressure levels agrees with the plain model" (case: Case) {
   set_time_limit(120s)
   case.compare(by_levels: true)
 }
 
-test "so does a warm, humid column, with each kind of convection and each absorber changed" {
+test "a warm, humid column agrees with the plain model, for each convection and each change" {
   set_time_limit(120s)
   case = Case {
     sun: 10,
@@ -358,7 +359,7 @@ test "so does a warm, humid column, with each kind of convection and each absorb
   case.compare()
 }
 
-test "so does a column whose convection is barely there" {
+test "a column whose convection is barely there agrees with the plain model" {
   case = Case {
     sun: 5,
     albedo: 0,
@@ -423,13 +424,13 @@ test "a comparison finds the departures that were put in the plain model's colum
   departure: Departure,
 ) {
   set_time_limit(120s)
-  base = Model(case, is_changed: false)
+  base = PlainColumn(case, is_changed: false)
   surface = base.surface()
   steady = base.march(List.filled(surface + 1, 100.0))
   offsets_k = departure.temperatures[..surface + 1].map(halves => 0.5 * F64(halves))
   temperatures = List.filled_by(surface + 1, i => steady.temperatures[i] + offsets_k[i])
   own_vapor = departure.vapor.map(tenths => List.filled_by(surface, i => 1e-3 * F64(tenths[i])))
-  plain = Model { ..base, own_vapor }
+  plain = PlainColumn { ..base, own_vapor }
   streams = plain.streams(temperatures)
 
   own = departure.input(temperatures, own_vapor, streams)

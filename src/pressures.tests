@@ -22,7 +22,7 @@ test "levels that repeat or fall are refused, though their edges would be in ord
   expect refusal([700.0, 300.0], 1000.0) == "{unordered} [1] doesn't"
 }
 
-test "so is a level at the surface or under it" {
+test "a pressure level at the surface or under it is refused" {
   buried = "surface_pressure_hpa: must be more than the last of pressure_levels_hpa"
   expect refusal([100.0, 700.0], each(700.0, 699.0, 0.0, -1.0, F64.nan())) == buried
   expect refusal([1100.0], 1000.0) == buried

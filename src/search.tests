@@ -43,7 +43,7 @@ test "a column that freezes without end is held just under 20 K" {
   expect settled(given).temperatures_k.all(kelvin => 19.0 <= kelvin < 20.0)
 }
 
-test "so is its surface, even if the air's emission gets too small for a float" {
+test "a freezing surface is held under 20 K, even if the air's emission gets too small for a float" {
   infrared_bands: List<input.InfraredBand> = [band(each(12_000.0, 40_000.0), none, 1.0)]
   expect settled(Input { ..gray(3, 1.0), sunlight_w_m2: 0.0, infrared_bands }).temperatures_k[3]
     < 20.0
@@ -55,13 +55,13 @@ test "the search stops within a step of 100,000 K, if the column burns without e
     and 100_000.0 < hottest <= 105_000.0
 }
 
-test "short of that, a column settles however hot it is" {
+test "a column that stays under 100,000 K settles, however hot it is" {
   sunlight_w_m2 = 320.0 * 10.0.powi(each(1..=9))
   surface_k = settled(Input { ..gray(3, 1e4), sunlight_w_m2 }).temperatures_k[3]
   expect (surface_k / effective_k / (4.0 * sunlight_w_m2 / 320.0).pow(0.25)).is_near(1.0, 1e-6)
 }
 
-test "it also stops under sunlight that would overflow if it were doubled" {
+test "the search stops under sunlight that would overflow if it were doubled" {
   expect outcome_of(Input { ..gray(3, 1.0), sunlight_w_m2: 1.7e308 }) is :escaped(_)
 }
 
