@@ -1,10 +1,5 @@
 import ./input { Input }
-import ./samples { gray }
-
-fn solve_cold(given: Input) -> Equilibrium {
-  column = Column(given)
-  solve(column, search.cold_start(column))
-}
+import ./samples { gray, solve_cold }
 
 test "the check refuses temperatures that are slightly off, at any level" {
   found = solve_cold(gray(3, 1.0))

@@ -1,15 +1,11 @@
 import ./input { Invalid }
-import ./samples { gray, humid }
-
-fn scaled(given: Input, absorber: Str, factor: input.NonNegative) -> Input {
-  Input { ..given, change: Change { absorber, factor } }
-}
+import ./samples { gray, humid, with_change }
 
 fn changed_state(given: Input) -> State { (run(given).changed else panic("no change")).found.state }
 
 test "a change ends where a run with the changed amount does" {
   direct = run(Input { ..gray(6, 3.0), convection: :moist }).base.state
-  changed = changed_state(scaled(Input { ..gray(6, 1.5), convection: :moist }, "gas", 2.0))
+  changed = changed_state(with_change(Input { ..gray(6, 1.5), convection: :moist }, "gas", 2.0))
   expect changed.mixed == direct.mixed
   for level, kelvin in changed.temperatures_k {
     expect kelvin.is_near(direct.temperatures_k[level], 1e-6)
@@ -17,7 +13,7 @@ test "a change ends where a run with the changed amount does" {
 }
 
 test "a change that leaves a layer clear is a mistake in the input" {
-  expect run(scaled(gray(2, 1.0), "gas", 0.0)) fails Invalid {
+  expect run(with_change(gray(2, 1.0), "gas", 0.0)) fails Invalid {
     message: "after the change: infrared_bands: layer 1 absorbs no infrared, so it has no radiative temperature",
   }
 }
@@ -39,7 +35,7 @@ test "feedback after a change is judged against the vapor of the first equilibri
   // A quarter of the first equilibrium's vapor would keep the layer above 233 K. The vapor of a
   // cold start wouldn't.
   given = Input { ..humid(1, 0.8, 0.5), temperature_range_k: input.TemperatureRange { low: 233.0 } }
-  expect run(scaled(given, "h2o", 0.25)) fails Unsolved {
+  expect run(with_change(given, "h2o", 0.25)) fails Unsolved {
     message: "no equilibrium with h2o x 0.25: moisture feedback drives temperatures out of range: layer 1 falls below 233 K",
   }
 }

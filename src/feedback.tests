@@ -1,16 +1,15 @@
 import ./equilibrium { NoEquilibrium }
 import ./input { Input, SolarBand, TemperatureRange }
 import ./planck
-import ./samples { absorbing, gray, humid }
+import ./samples { absorbing, gray, humid, solve_cold }
 
 type Verdict = in_range | feedback | other_cause
 
 fn verdict(given: Input) -> Verdict {
-  column = Column(given)
-  start = search.cold_start(column)
-  _ = equilibrium.solve(column, start) catch e {
+  _ = solve_cold(given) catch e {
     :out_of_range(excesses) = e else panic("the search failed")
-    is_blamed = excesses.any(excess => is_to_blame(column, start, excess))
+    column = Column(given)
+    is_blamed = excesses.any(excess => is_to_blame(column, search.cold_start(column), excess))
     return if is_blamed { :feedback } else { :other_cause }
   }
 

@@ -1,8 +1,8 @@
-import ./input { Change, Input }
-import ./samples { absorbing, gray, humid }
+import ./input { Input }
+import ./samples { absorbing, gray, humid, with_change }
 
 fn respond(given: Input, absorber: Str, factor: input.NonNegative) -> Response {
-  results = experiment.run(Input { ..given, change: Change { absorber, factor } })
+  results = experiment.run(with_change(given, absorber, factor))
   Response(results.base, results.changed else panic("a change was asked for"))
 }
 

@@ -1,6 +1,9 @@
-// Inputs that several modules' tests share.
+// The inputs that several modules' tests share, and their ways of changing and solving them.
 import ./air
-import ./input { Absorption, Humidity, InfraredBand, Input, SolarBand }
+import ./column { Column }
+import ./equilibrium { Equilibrium }
+import ./input { Absorption, Change, Humidity, InfraredBand, Input, SolarBand }
+import ./search
 
 // How far along its span a generated quantity is.
 pub type Tenths = Int where 0 <= it <= 10
@@ -45,4 +48,13 @@ pub fn band(from_cm: input.NonNegative, to_cm: F64?, depth: F64) -> InfraredBand
 
 pub fn solar_band(share: input.Fraction, depth: F64) -> SolarBand {
   SolarBand { share, absorption: gas_of_depth(depth) }
+}
+
+pub fn with_change(given: Input, absorber: Str, factor: input.NonNegative) -> Input {
+  Input { ..given, change: Change { absorber, factor } }
+}
+
+pub fn solve_cold(given: Input) -> Equilibrium {
+  column = Column(given)
+  equilibrium.solve(column, search.cold_start(column))
 }

@@ -1,6 +1,6 @@
 import ./equilibrium
 import ./input { Input }
-import ./samples { band, gray, humid, solar_band }
+import ./samples { band, gray, humid, solar_band, solve_cold }
 
 // The temperature of a black body that emits the gray samples' 240 W/m².
 const effective_k = 255.0644
@@ -139,7 +139,7 @@ test "holding vapor at the amounts that the feedback reached gives the same temp
 }
 
 test "a balance is finished even if a layer's warming would feed itself, but for its neighbors" {
-  column = Column(input.parse("""
+  given = input.parse("""
     \{
       "pressure_edges_hpa": [121, 152, 163, 345, 1013],
       "sunlight_w_m2": 127,
@@ -158,10 +158,11 @@ test "a balance is finished even if a layer's warming would feed itself, but for
       ],
       "tolerance_w_m2": 1e-11
     }
-    """))
+    """)
 
-  found = equilibrium.solve(column, cold_start(column)).state
-  expect LinearBudget(column, found.temperatures_k).step(quick.least_damping, found.mixed) is none
+  found = solve_cold(given)
+  budget = LinearBudget(found.column, found.state.temperatures_k)
+  expect budget.step(quick.least_damping, found.state.mixed) is none
 }
 
 type Decade = Int where -6 <= it <= 3
@@ -186,6 +187,5 @@ test "with no feedback, uneven columns end in an equilibrium or out of range" (
   given.infrared_bands = [band(0.0, 800.0, 5.0), band(800.0, 1200.0, 10.0.powi(window))]
   given.solar_bands = [solar_band(0.5, 10.0.powi(solar))]
   given.convection = each(:dry, :moist, :lapse_rate_k_km(F64(slope) / 20.0))
-  column = Column(given)
-  _ = equilibrium.solve(column, cold_start(column)) catch e { expect e is :out_of_range(_) }
+  _ = solve_cold(given) catch e { expect e is :out_of_range(_) }
 }

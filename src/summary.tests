@@ -1,23 +1,16 @@
-import ./column { Column }
 import ./input { Input, SolarBand }
-import ./samples { absorbing, gray }
-import ./search
-
-fn summarize(given: Input) -> Summary {
-  column = Column(given)
-  Summary(equilibrium.solve(column, search.cold_start(column)))
-}
+import ./samples { absorbing, gray, solve_cold }
 
 // Five thick layers, of which the second absorbs about this optical depth of sunlight.
 fn hazy(depth: F64) -> Summary {
   var given = Input { ..gray(5, 30.0), convection: :lapse_rate_k_km(3.0) }
   given.absorbers_kg_kg["haze"] = :by_layer([0.0, 0.001, 0.0, 0.0, 0.0])
   given.solar_bands = [SolarBand { share: 1.0, absorption: absorbing("haze", depth / 2.0) }]
-  summarize(given)
+  Summary(solve_cold(given))
 }
 
 test "with no convection there's no top, and every layer is radiative" {
-  summary = summarize(gray(3, 1.0))
+  summary = Summary(solve_cold(gray(3, 1.0)))
   expect summary.convection_top_hpa is none and summary.convecting_regions.is_empty()
   expect summary.layers.all(layer => layer.label is :radiative)
 }
@@ -40,13 +33,15 @@ test "with two regions, the top is that of the lower one" {
 }
 
 test "a layer with almost no mass has a finite heating rate" {
-  layer = summarize(Input { ..gray(1, 1e20), pressure_edges_hpa: [0.0, 1e-318] }).layers[0]
+  given = Input { ..gray(1, 1e20), pressure_edges_hpa: [0.0, 1e-318] }
+  layer = Summary(solve_cold(given)).layers[0]
   expect layer.solar_heating_k_day == 0.0 and layer.infrared_heating_k_day.is_finite()
 }
 
 test "pressures whose sum overflows are solved like any others" {
   pressure_edges_hpa: List<F64> = [1e308, 1.00001e308, 1.00002e308]
-  summary = summarize(Input { ..gray(2, 1e-300), pressure_edges_hpa, convection: :moist })
+  given = Input { ..gray(2, 1e-300), pressure_edges_hpa, convection: :moist }
+  summary = Summary(solve_cold(given))
   expect summary.layers[0].pressure_hpa.is_near(1.000005e308, 1e293)
 }
 
@@ -59,7 +54,7 @@ test "a heating rate that's too large for a float is infinite, and the temperatu
 
   given.absorbers_kg_kg["gas"] = :uniform(1.0)
   given.infrared_bands[0].absorption = absorbing("gas", 1e308)
-  layer = summarize(given).layers[0]
+  layer = Summary(solve_cold(given)).layers[0]
   expect layer.infrared_heating_k_day == -F64.infinity()
   expect layer.temperature_k.is_near(255.0644, 1e-3)
 }
