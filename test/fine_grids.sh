@@ -1,7 +1,28 @@
 #!/bin/sh
-# A humid column that settles on a coarse grid settles on finer ones too, whatever its top and its
-# convection. These are too large for the tests in src/, which aren't optimized.
+# Tests humid columns on fine grids. They're too large for the tests in src/, which aren't optimized.
 set -eu
+
+project=$(dirname "$0")/..
+. "$project/test/helpers.sh"
+
+# Humid columns of 160 and 120 levels, whose upper layers turn to steam one after another.
+fine=$project/src/golden/fine
+for name in convecting still; do
+  expect_exit 0 "$PROGRAM" "$fine/$name.json"
+  diff "$fine/$name.txt" out
+  echo 'column-equilibrium: warning: humidity makes pure steam in layer 1' | diff - err
+done
+
+sed 's/"sunlight_w_m2": 260/"sunlight_w_m2": 340/' "$fine/still.json" > sunny.json
+expect_exit 1 "$PROGRAM" sunny.json
+expect_text err 'moisture feedback drives temperatures out of range'
+[ ! -s out ] || { echo "a fine runaway printed a profile"; exit 1; }
+
+sed 's/{"co2": 0.0006}/{"co2": 0.0003}, "change": {"absorber": "co2", "factor": 2}/' \
+  "$fine/still.json" > doubled.json
+expect_exit 0 "$PROGRAM" doubled.json
+expect_text out 'Surface             345.184 K'
+expect_text out 'Surface             369.519 K'
 
 # Writes a column of $1 levels, evenly spaced in log pressure from $2 hPa, with convection $3.
 humid_column() {
@@ -24,6 +45,8 @@ humid_column() {
 END
 }
 
+# A humid column that settles on a coarse grid settles on finer ones too, whatever its top and its
+# convection.
 failed=0
 for convection in off dry moist; do
   for grid in '40 0.01' '137 0.003' '170 0.1' '220 0.01'; do

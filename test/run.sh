@@ -2,21 +2,8 @@
 # Tests the output and exit codes of the built program, $PROGRAM. It runs in an empty folder.
 set -eu
 
-# Runs a command, saves what it prints in the files out and err, and checks its exit code.
-expect_exit() {
-  expected_code=$1
-  shift
-  code=0
-  "$@" > out 2> err || code=$?
-  if [ "$code" != "$expected_code" ]; then
-    echo "$*: expected exit code $expected_code, but got $code: $(cat err)"
-    exit 1
-  fi
-}
-
-expect_text() {
-  grep -qF -- "$2" "$1" || { echo "expected '$2' in $1, but got: $(cat "$1")"; exit 1; }
-}
+project=$(dirname "$0")/..
+. "$project/test/helpers.sh"
 
 expect_exit 2 "$PROGRAM" missing
 expect_text err 'no such file or folder'
@@ -25,7 +12,6 @@ expect_exit 0 "$PROGRAM" --help
 expect_text out usage
 expect_text out oscillate
 
-project=$(dirname "$0")/..
 expect_exit 0 "$PROGRAM" "$project/examples/earth.json"
 diff "$project/src/golden/earth.txt" out
 
@@ -90,22 +76,3 @@ gray_column "\"moist\", \"model\": {
 }" > fine.json
 expect_exit 4 "$PROGRAM" fine.json
 expect_text out '+128.501 W/m2 in infrared up at 1000.000 hPa'
-
-# Humid columns of 160 and 120 levels, whose upper layers turn to steam one after another.
-fine=$project/src/golden/fine
-for name in convecting still; do
-  expect_exit 0 "$PROGRAM" "$fine/$name.json"
-  diff "$fine/$name.txt" out
-  echo 'column-equilibrium: warning: humidity makes pure steam in layer 1' | diff - err
-done
-
-sed 's/"sunlight_w_m2": 260/"sunlight_w_m2": 340/' "$fine/still.json" > sunny.json
-expect_exit 1 "$PROGRAM" sunny.json
-expect_text err 'moisture feedback drives temperatures out of range'
-[ ! -s out ] || { echo "a fine runaway printed a profile"; exit 1; }
-
-sed 's/{"co2": 0.0006}/{"co2": 0.0003}, "change": {"absorber": "co2", "factor": 2}/' \
-  "$fine/still.json" > doubled.json
-expect_exit 0 "$PROGRAM" doubled.json
-expect_text out 'Surface             345.184 K'
-expect_text out 'Surface             369.519 K'
