@@ -40,7 +40,8 @@ pub type Convection = off | dry | moist | lapse_rate_k_km(Positive)
 
 pub Convection is Json
 
-// This is well inside the search's bounds, so that a search which ends at one is out of range.
+// This is well inside the bounds in bounds.stet. So a level is out of range if it's still held at
+// the cold one when the column settles, or if it stops the search by passing the hot one.
 pub type RangeEnd = F64 where 50.0 <= it <= 1000.0, "must be from 50 to 1000"
 
 pub data TemperatureRange is Json { low: RangeEnd = 100.0, high: RangeEnd = 373.0 }

@@ -4,6 +4,7 @@
 //
 // The search only proposes. equilibrium.stet decides whether the result may be called one.
 import math
+import ./bounds
 import ./column { Column }
 import ./lapse
 import ./step { LinearBudget, Step }
@@ -11,14 +12,9 @@ import ./step { LinearBudget, Step }
 // Each level's temperature, and whether each layer is mixed with the level below it.
 pub data State { temperatures_k: List<F64>, mixed: List<Bool> }
 
-// `escaped` holds the first state with a level above `hottest_k`. A level that cools without end
-// is held near 20 K by step.stet, and settles there.
+// `escaped` holds the first state with a level past the hot bound. A level that cools without end
+// settles at the cold one. Both are in bounds.stet.
 pub type Outcome = settled(State) | escaped(State) | unsettled
-
-// A level that passes this is taken to heat without end. It can't be held as a cold one is, since
-// the rest of the column needs the heat that it would give off. Much hotter, and the moist
-// adiabat's integration would blow up.
-pub const hottest_k = 100_000.0
 
 const start_k = 100.0
 const settled_k = 1e-7
@@ -58,7 +54,7 @@ pub fn search(column: Column, start: State) -> Outcome {
 
 fn follow(column: Column, start: State, pace: Pace, attempts: Int) -> Outcome {
   claim if result is :escaped(state) {
-    any kelvin in state.temperatures_k { kelvin > hottest_k }
+    any kelvin in state.temperatures_k { kelvin > bounds.hottest_k }
   }
 
   var state = start, budget = LinearBudget(column, start.temperatures_k), damping = 1.0
@@ -66,7 +62,7 @@ fn follow(column: Column, start: State, pace: Pace, attempts: Int) -> Outcome {
   for attempt in 0..attempts {
     if budget.step(damping, state.mixed) is some(step) and is_small(step.warming_k, state, pace) {
       state.advance(column, step)
-      if state.temperatures_k.any(kelvin => kelvin > hottest_k) { return :escaped(state) }
+      if bounds.has_escaped(state.temperatures_k) { return :escaped(state) }
 
       // A heavily damped step is short even far from equilibrium.
       if step.warming_k.all(change => change.abs() * (1.0 + damping) < settled_k) {

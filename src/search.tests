@@ -77,7 +77,8 @@ test "far too much sunlight burns a column, wherever it's absorbed" {
   if given.sunlight_w_m2 < 1e9 {
     expect settled(given).temperatures_k.any(t => t > 2000.0)
   } else {
-    expect outcome_of(given) is :escaped(state) and state.temperatures_k.any(t => t > hottest_k)
+    expect outcome_of(given) is :escaped(state)
+      and state.temperatures_k.any(t => t > bounds.hottest_k)
   }
 }
 

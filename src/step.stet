@@ -5,6 +5,7 @@
 // level that would end up unstable, splits any region in which heat would have to sink, and tries
 // again until nothing changes.
 import math
+import ./bounds { held_heating }
 import ./column { Column }
 import ./lapse
 import ./linear
@@ -34,18 +35,6 @@ const probe_k = 1e-4
 // A layer this close to neutral keeps its mixing, so that rounding can't flip it back and forth.
 const neutral_k = 1e-9
 
-// This is well below any range that an input can give.
-const frozen_k = 20.0
-
-const faintest_w_m2 = 1e-290
-
-// A level's heating, in W/m², with its losses fading to nothing over the kelvin below `frozen_k`.
-// So a level that would get colder waits there, where it emits under 0.01 W/m², and comes back if
-// the rest of the column warms it. Squaring the fade leaves no kink for steps to jump across.
-fn held_heating(budget: Budget, kelvin: F64) -> F64 {
-  budget.heating() + budget.emitted * max(frozen_k - kelvin, 0.0).powi(2)
-}
-
 pub fn LinearBudget.new(column: Column, temperatures: [F64]) -> LinearBudget {
   size = temperatures.size
   var optics = optics_of(column, temperatures), response = linear.zeros(size)
@@ -62,16 +51,7 @@ pub fn LinearBudget.new(column: Column, temperatures: [F64]) -> LinearBudget {
     optics[warmed] = unwarmed
   }
 
-  is_freezing = temperatures.any(kelvin => kelvin < frozen_k)
-  inertia = List.filled_by(size, level => {
-    budget = budgets[level]
-    turnover = budget.solar_absorbed + budget.infrared_absorbed + budget.emitted
-
-    // A layer can cool until its budget is too faint for a float, before it freezes. It waits too.
-    if is_freezing and turnover < faintest_w_m2 { return 1.0 }
-    turnover / temperatures[level] * 2.0  // Doubling first could overflow.
-  })
-
+  inertia = List.filled_by(size, level => inertia_of(budgets[level], level, temperatures))
   stability = List.filled_by(size - 1, layer => {
     lifted_k = lapse.lifted_k(column, layer, temperatures[layer + 1])
     probed_k = lapse.lifted_k(column, layer, temperatures[layer + 1] + probe_k)
@@ -79,6 +59,14 @@ pub fn LinearBudget.new(column: Column, temperatures: [F64]) -> LinearBudget {
   })
 
   LinearBudget { heating, response, inertia, stability }
+}
+
+fn inertia_of(budget: Budget, level: Int, temperatures: [F64]) -> F64 {
+  turnover = budget.solar_absorbed + budget.infrared_absorbed + budget.emitted
+
+  // Next to so faint a budget, this much inertia keeps the level still.
+  if bounds.is_too_faint(turnover, temperatures) { return 1.0 }
+  turnover / temperatures[level] * 2.0  // Doubling first could overflow.
 }
 
 // Returns none if this much damping isn't enough for a stable step. Damping is one over the length
