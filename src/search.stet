@@ -1,6 +1,9 @@
-// Looks for an equilibrium, by letting a cold column warm up until it stops changing. The steps
-// grow as it settles, so the search ends as fast as Newton's method, but follows the way that a
-// real column would go, and so passes by any unstable balance.
+// Looks for an equilibrium, by letting a column warm or cool in steps of time until it stops
+// changing. The steps grow as it settles, so the search ends as fast as Newton's method.
+//
+// It usually goes the way that a real column would, but its steps are longer. So it can land on
+// another of several equilibria, or on a balance that a real column would oscillate around.
+// README.md lists these limits.
 //
 // The search only proposes. equilibrium.stet decides whether the result may be called one.
 import math
@@ -19,13 +22,17 @@ pub type Outcome = settled(State) | escaped(State) | unsettled
 const start_k = 100.0
 const settled_k = 1e-7
 
-// Nearly every column settles within this many attempts at a step.
-const usual_attempts = 2000
-
-// But humid layers can turn to steam one after another, and each has taken up to about 25.
-const attempts_per_layer = 50
+// The quick search's attempts at a step. Nearly every column settles within the base number, but
+// humid layers can turn to steam one after another, and each has taken up to about 25.
+const quick_base_attempts = 2000
+const quick_attempts_per_layer = 50
 
 const careful_attempts = 20_000
+
+// Each search, quick or careful, makes this many attempts before it starts to brake. Steps also
+// turn back on the way to settling, and shortening those would change the path, and so which of
+// several equilibria is reported. By now, nearly every column that can settle unaided has done so.
+const attempts_before_braking = 2000
 
 // No step may change a temperature by more than `largest_change` of itself.
 data Pace { largest_change: F64, least_damping: F64 }
@@ -47,7 +54,7 @@ pub fn cold_start(column: Column) -> State {
 }
 
 pub fn search(column: Column, start: State) -> Outcome {
-  quick_attempts = usual_attempts + attempts_per_layer * column.grid.layer_count()
+  quick_attempts = quick_base_attempts + quick_attempts_per_layer * column.grid.layer_count()
   outcome = follow(column, start, quick, quick_attempts)
   if outcome is :unsettled { follow(column, start, careful, careful_attempts) } else { outcome }
 }
@@ -72,10 +79,8 @@ fn follow(column: Column, start: State, pace: Pace, attempts: Int) -> Outcome {
 
       budget = LinearBudget(column, state.temperatures_k)
 
-      // Where the budget has a kink, as at pure steam, steps can jump to and fro across a balance
-      // for ever. So once the search is taking long, turning back shortens them.
-      is_jumping = attempt >= usual_attempts and math.dot(last_warming_k, step.warming_k) < 0.0
-      damping = if is_jumping { damping * 4.0 } else { max(damping / 2.0, pace.least_damping) }
+      must_brake = attempt >= attempts_before_braking and turns_back(last_warming_k, step.warming_k)
+      damping = if must_brake { damping * 4.0 } else { max(damping / 2.0, pace.least_damping) }
       last_warming_k = step.warming_k
     } else {
       damping *= 4.0
@@ -83,6 +88,12 @@ fn follow(column: Column, start: State, pace: Pace, attempts: Int) -> Outcome {
   }
 
   :unsettled
+}
+
+// Where the budget has a kink, as at pure steam, steps can jump to and fro across a balance for
+// ever. So the search brakes, by shortening its next step, when one turns back on the last.
+fn turns_back(last_warming_k: [F64], warming_k: [F64]) -> Bool {
+  math.dot(last_warming_k, warming_k) < 0.0
 }
 
 // Damped steps stop short of the balance, which a tight tolerance would notice. Newton's method
