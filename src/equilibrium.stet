@@ -74,7 +74,7 @@ pub fn solve(column: Column, start: State) -> Equilibrium {
   match search.search(column, start) {
     :settled(state) => check(column, state)
     // The other levels are still on their way, so they aren't judged.
-    :escaped(state) => fail NoEquilibrium.out_of_range([excess(column.range, state)])
+    :escaped(state) => fail NoEquilibrium.out_of_range([largest_excess(column.range, state)])
     :unsettled => fail NoEquilibrium.unsettled
   }
 }
@@ -126,21 +126,29 @@ fn follows_rising_air(column: Column, state: State) -> Bool {
   }
 }
 
-fn excess(range: TemperatureRange, state: State) -> Excess {
+// This has to weigh one end against the other, so it goes by ratio. By difference, a level at 20 K
+// would count for less than one at 460 K, in the default range.
+fn largest_excess(range: TemperatureRange, state: State) -> Excess {
   level = state.temperatures_k.find_max_by(kelvin => max(kelvin / range.high, range.low / kelvin))
     else panic("a column has at least two levels")
   Excess { level, is_too_hot: state.temperatures_k[level] > range.high }
 }
 
-fn excesses(range: TemperatureRange, state: State) -> List<Excess> {
-  larger = excess(range, state)
-  is_too_hot = not larger.is_too_hot
+// Within one end, a difference ranks levels as a ratio does, except that the two round differently.
+// Levels can be just a rounding apart, so swapping either for the other can change which is named.
+fn excess_at_end(range: TemperatureRange, state: State, is_too_hot: Bool) -> Excess? {
   beyond_k = state.temperatures_k.map(kelvin => {
     if is_too_hot { kelvin - range.high } else { range.low - kelvin }
   })
 
   level = beyond_k.find_max_by(kelvin => kelvin) else panic("a column has at least two levels")
-  if beyond_k[level] > 0.0 { [larger, Excess { level, is_too_hot }] } else { [larger] }
+  if beyond_k[level] > 0.0 { Excess { level, is_too_hot } } else { none }
+}
+
+fn excesses(range: TemperatureRange, state: State) -> List<Excess> {
+  largest = largest_excess(range, state)
+  other = excess_at_end(range, state, is_too_hot: not largest.is_too_hot) else return [largest]
+  [largest, other]
 }
 
 pub fn Equilibrium.surface_k(self) -> F64 { @state.temperatures_k[@column.grid.layer_count()] }

@@ -81,7 +81,7 @@ type Kelvin = Int where 1 <= it <= 2100
 test "the level that's named is out of range, on the side that's named" (levels: [Kelvin; 3]) {
   temperatures_k = levels.map(kelvin => F64(kelvin))
   if levels.all(kelvin => 100 <= kelvin <= 373) { return }
-  named = excess(TemperatureRange {}, State { temperatures_k, mixed: [false, false] })
+  named = largest_excess(TemperatureRange {}, State { temperatures_k, mixed: [false, false] })
   expect if named.is_too_hot { levels[named.level] > 373 } else { levels[named.level] < 100 }
 }
 
@@ -96,4 +96,16 @@ test "each end of the range that's passed is listed once, with its furthest leve
     == [hottest].filter(k => k > 373)
   expect listed.filter(e => not e.is_too_hot).map(e => levels[e.level])
     == [coldest].filter(k => k < 100)
+}
+
+test "the end that's passed by the larger ratio comes first, though it's by fewer kelvins" {
+  state = State { temperatures_k: [460.0, 20.0], mixed: [false] }
+  expect excesses(TemperatureRange {}, state)
+    == [Excess { level: 1, is_too_hot: false }, Excess { level: 0, is_too_hot: true }]
+}
+
+test "of two levels a rounding apart, a ratio and a difference can name different ones" {
+  state = State { temperatures_k: [19.0, 19.0.nextafter(0.0)], mixed: [false] }
+  expect largest_excess(TemperatureRange {}, state).level == 1
+  expect excess_at_end(TemperatureRange {}, state, is_too_hot: false)?.level == some(0)
 }
