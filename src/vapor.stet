@@ -24,8 +24,13 @@ pub fn saturation_hpa(kelvin: F64) -> F64 {
 
 // The share of the air's pressure that's vapor. Air can't be more than all vapor.
 pub fn pressure_share(relative_humidity: F64, kelvin: F64, pressure_hpa: F64) -> F64 {
+  share_short_of_steam(relative_humidity, kelvin, pressure_hpa) else 1.0
+}
+
+// It's none if the vapor's pressure reaches the air's, which makes the air pure steam.
+fn share_short_of_steam(relative_humidity: F64, kelvin: F64, pressure_hpa: F64) -> F64? {
   vapor_hpa = relative_humidity * saturation_hpa(kelvin)
-  if vapor_hpa < pressure_hpa { vapor_hpa / pressure_hpa } else { 1.0 }
+  if vapor_hpa >= pressure_hpa { none } else { vapor_hpa / pressure_hpa }
 }
 
 // In kg of vapor for each kg of moist air.
@@ -43,7 +48,7 @@ pub fn Vapor.specific_humidity(self, layer: Int, kelvin: F64, pressure_hpa: F64)
 // and nor does the minimum, since the user gave those outright.
 pub fn Vapor.is_steam(self, layer: Int, kelvin: F64, pressure_hpa: F64) -> Bool {
   self is :relative(relative)
-    and relative.humidities[layer] * saturation_hpa(kelvin) >= pressure_hpa
+    and share_short_of_steam(relative.humidities[layer], kelvin, pressure_hpa) is none
 }
 
 pub fn Vapor.is_present(self, layer: Int) -> Bool {
