@@ -9,10 +9,7 @@ const trial_k: List<F64> = List.filled_by(15, index => 100.0 + 10.0 * F64(index)
 // The feedback is to blame if the column doesn't leave the range on that side when its vapor is
 // held at the amounts that it started with.
 pub fn is_to_blame(column: Column, start: State, excess: Excess) -> Bool {
-  // A column that has no moisture feedback is never told that it has.
-  claim if result { column.vapor is :relative(_) }
-
-  // This is NOTES.md's rule.
+  // This is NOTES.md's rule. A column that has no moisture feedback is never told that it has.
   claim result
     == (column.vapor is :relative(_)
       and (stays_inside(column.with_vapor_held(start.temperatures_k), start, excess)
