@@ -2,8 +2,10 @@
 // optical depths.
 import ./grid { Grid }
 import ./input {
-  Absorption, Convection, Input, TemperatureRange, invalid, is_listed, value_at, vapor_name,
+  Absorption, Convection, Input, Profile, TemperatureRange, invalid, is_listed, value_at,
+  vapor_name,
 }
+import ./pressures { are_edges_for, edges_of }
 import ./vapor { Relative, Vapor }
 
 pub type Column {
@@ -29,28 +31,43 @@ pub data Depth { dry: F64 = 0.0, per_vapor: F64 = 0.0 }
 
 pub fn Depth.total(self, vapor_kg_kg: F64) -> F64 { @dry + @per_vapor * vapor_kg_kg }
 
+// What an input says of how much there is of each absorber. The bands are built from this and the
+// grid, and not from the whole input, so they can't depend on how the pressures were given.
+pub data Amounts { fixed: Map<Text, Profile>, has_humidity: Bool }
+
+pub fn Amounts.new(given: Input) -> Amounts {
+  claim identical(result.fixed, given.absorbers_kg_kg)
+
+  Amounts { fixed: given.absorbers_kg_kg, has_humidity: given.humidity is not none }
+}
+
 const reference_pressure_hpa = 1000.0
 
 // Shares that are meant to add up to 1 may round to slightly more.
 const share_rounding = 1e-12
 
-// An input that has levels goes through `pressures.by_edges` first.
 pub fn Column.new(given: Input) -> Column {
+  claim if succeeds { edges_of(given) succeeds }
   claim if succeeds { has_settings_of(result, given) }
   claim if succeeds { has_vapor_of(result, given) }
-  claim if succeeds { has_infrared_of(result.infrared_bands, given, result.grid) }
-  claim if succeeds { has_solar_of(result.solar_bands, given, result.grid) }
+  claim if succeeds {
+    has_infrared_of(result.infrared_bands, given.infrared_bands, Amounts(given), result.grid)
+  }
 
-  edges_hpa = given.pressure_edges_hpa else panic("the edges were given or worked out")
+  claim if succeeds {
+    has_solar_of(result.solar_bands, given.solar_bands, Amounts(given), result.grid)
+  }
+
+  edges_hpa = edges_of(given)
   grid = Grid(edges_hpa) catch e { fail invalid("pressure_edges_hpa", "{e}") }
 
-  // An absorber has to fit the layers even if no band uses it.
-  for name, _ in given.absorbers_kg_kg { _ = fixed_amounts(given, name, grid) }
+  amounts = Amounts(given)
+  check_amounts(amounts, grid)
 
   column = Column {
-    vapor: vapor_of(given.humidity, fixed_amounts(given, vapor_name, grid), grid),
-    infrared_bands: infrared_spectrum(given, grid),
-    solar_bands: solar_spectrum(given, grid),
+    vapor: vapor_of(given.humidity, fixed_amounts(amounts, vapor_name, grid), grid),
+    infrared_bands: infrared_spectrum(given.infrared_bands, amounts, grid),
+    solar_bands: solar_spectrum(given.solar_bands, amounts, grid),
     grid,
     sunlight_w_m2: given.sunlight_w_m2,
     cos_zenith: given.cos_zenith,
@@ -60,22 +77,13 @@ pub fn Column.new(given: Input) -> Column {
     range: given.temperature_range_k,
   }
 
-  for layer in 0..column.grid.layer_count() {
-    if not column.absorbs_infrared(layer) {
-      fail invalid(
-        "infrared_bands",
-        "layer {layer + 1} absorbs no infrared, so it has no radiative temperature",
-      )
-    }
-  }
-
+  column.check_absorption()
   column
 }
 
 // The column has the input's pressures, sunlight, surface, convection and limits.
 pub spec fn has_settings_of(column: Column, given: Input) -> Bool {
-  given.pressure_edges_hpa is some(edges_hpa)
-    and identical(column.grid.edges_hpa, edges_hpa)
+  are_edges_for(column.grid.edges_hpa, given)
     and identical(column.sunlight_w_m2, given.sunlight_w_m2)
     and identical(column.cos_zenith, given.cos_zenith)
     and identical(column.surface_albedo, given.surface_albedo)
@@ -98,14 +106,19 @@ pub spec fn has_vapor_of(column: Column, given: Input) -> Bool {
 
 // The bands run from 0 to infinity with no gap or overlap. Each of the input's is among them, and
 // the rest are clear.
-pub spec fn has_infrared_of(bands: [InfraredBand], given: Input, grid: Grid) -> Bool {
+pub spec fn has_infrared_of(
+  bands: [InfraredBand],
+  listed: [input.InfraredBand],
+  amounts: Amounts,
+  grid: Grid,
+) -> Bool {
   covers_up_to(bands, F64.infinity())
-    and every wanted in given.infrared_bands {
-      any band in bands { is_band_of(band, wanted, given, grid) }
+    and every wanted in listed {
+      any band in bands { is_band_of(band, wanted, amounts, grid) }
     }
     and every band in bands {
       is_clear(band.depths, grid)
-        or any wanted in given.infrared_bands { is_band_of(band, wanted, given, grid) }
+        or any wanted in listed { is_band_of(band, wanted, amounts, grid) }
     }
 }
 
@@ -123,22 +136,27 @@ spec fn start_of(bands: [InfraredBand], index: Int) -> F64 {
 spec fn is_band_of(
   band: InfraredBand,
   wanted: input.InfraredBand,
-  given: Input,
+  amounts: Amounts,
   grid: Grid,
 ) -> Bool {
   identical(band.from_cm, wanted.from_cm)
     and identical(band.to_cm, wanted.to_cm)
-    and are_depths_of(band.depths, wanted.absorption.entry_list(), given, grid)
+    and are_depths_of(band.depths, wanted.absorption.entry_list(), amounts, grid)
 }
 
 // The input's bands come first, and then a clear one if they leave any sunlight.
-pub spec fn has_solar_of(bands: [SolarBand], given: Input, grid: Grid) -> Bool {
-  count = given.solar_bands.size
-  rest = share_left_by(given.solar_bands)
+pub spec fn has_solar_of(
+  bands: [SolarBand],
+  listed: [input.SolarBand],
+  amounts: Amounts,
+  grid: Grid,
+) -> Bool {
+  count = listed.size
+  rest = share_left_by(listed)
   bands.size == (if rest > 0.0 { count + 1 } else { count })
-    and every index, wanted in given.solar_bands {
+    and every index, wanted in listed {
       identical(bands[index].share, wanted.share)
-        and are_depths_of(bands[index].depths, wanted.absorption.entry_list(), given, grid)
+        and are_depths_of(bands[index].depths, wanted.absorption.entry_list(), amounts, grid)
     }
     and if rest > 0.0 {
       bands[count].share == rest and is_clear(bands[count].depths, grid)
@@ -157,30 +175,46 @@ spec fn is_clear(depths: [Depth], grid: Grid) -> Bool {
 spec fn are_depths_of(
   depths: [Depth],
   absorbers: [MapEntry<Text, Absorption>],
-  given: Input,
+  amounts: Amounts,
   grid: Grid,
 ) -> Bool {
   depths.size == grid.layer_count()
-    and every layer, depth in depths { identical(depth, depth_of(absorbers, given, grid, layer)) }
+    and every layer, depth in depths { identical(depth, depth_of(absorbers, amounts, grid, layer)) }
 }
 
 // README.md's formula for a layer's optical depth, added up over a band's absorbers.
 spec fn depth_of(
   absorbers: [MapEntry<Text, Absorption>],
-  given: Input,
+  amounts: Amounts,
   grid: Grid,
   layer: Int,
 ) -> Depth {
   if not (0 <= layer < grid.layer_count()) { return Depth {} }
   last = absorbers.last() else return Depth {}
-  others = depth_of(absorbers[..absorbers.size - 1], given, grid, layer)
+  others = depth_of(absorbers[..absorbers.size - 1], amounts, grid, layer)
   m2_kg = last.value.m2_kg * (grid.pressure_hpa(layer) / 1000.0).pow(last.value.pressure_exponent)
   if last.key == vapor_name {
     return Depth { ..others, per_vapor: others.per_vapor + m2_kg * 1.0 * grid.mass_kg_m2(layer) }
   }
 
-  amount = value_at(given.absorbers_kg_kg.get(last.key) else :uniform(0.0), layer)
+  amount = value_at(amounts.fixed.get(last.key) else :uniform(0.0), layer)
   Depth { ..others, dry: others.dry + m2_kg * amount * grid.mass_kg_m2(layer) }
+}
+
+// An absorber has to fit the layers even if no band uses it.
+fn check_amounts(amounts: Amounts, grid: Grid) {
+  for name, _ in amounts.fixed { _ = fixed_amounts(amounts, name, grid) }
+}
+
+fn Column.check_absorption(self) {
+  for layer in 0..@grid.layer_count() {
+    if not @absorbs_infrared(layer) {
+      fail invalid(
+        "infrared_bands",
+        "layer {layer + 1} absorbs no infrared, so it has no radiative temperature",
+      )
+    }
+  }
 }
 
 fn Column.absorbs_infrared(self, layer: Int) -> Bool {
@@ -212,18 +246,18 @@ pub fn Column.with_fixed_vapor(self, amounts: [F64]) -> Column {
 }
 
 // An absorber's mass fraction in each layer, if `absorbers_kg_kg` gives it.
-fn fixed_amounts(given: Input, name: Str, grid: Grid) -> List<F64>? {
-  profile = try given.absorbers_kg_kg.get(name)
+fn fixed_amounts(amounts: Amounts, name: Str, grid: Grid) -> List<F64>? {
+  profile = try amounts.fixed.get(name)
   profile.values(grid.layer_count(), "absorbers_kg_kg.{name}")
 }
 
 // The amounts that optical depths are worked out from. Vapor's are 1, to give depths per kg/kg.
-fn amounts_of(given: Input, name: Str, grid: Grid) -> List<F64>? {
-  if name == vapor_name and (given.humidity is not none or given.absorbers_kg_kg.has(name)) {
+fn amounts_of(amounts: Amounts, name: Str, grid: Grid) -> List<F64>? {
+  if name == vapor_name and (amounts.has_humidity or amounts.fixed.has(name)) {
     return List.filled(grid.layer_count(), 1.0)
   }
 
-  fixed_amounts(given, name, grid)
+  fixed_amounts(amounts, name, grid)
 }
 
 fn vapor_of(humidity: input.Humidity?, fixed: List<F64>?, grid: Grid) -> Vapor {
@@ -238,11 +272,15 @@ fn vapor_of(humidity: input.Humidity?, fixed: List<F64>?, grid: Grid) -> Vapor {
   })
 }
 
-fn infrared_spectrum(given: Input, grid: Grid) -> List<InfraredBand> {
-  claim if succeeds { has_infrared_of(result, given, grid) }
+fn infrared_spectrum(
+  listed: [input.InfraredBand],
+  amounts: Amounts,
+  grid: Grid,
+) -> List<InfraredBand> {
+  claim if succeeds { has_infrared_of(result, listed, amounts, grid) }
 
   var bands = List<InfraredBand>(), covered_cm = 0.0
-  for index, band in given.infrared_bands {
+  for index, band in listed {
     invariant covers_up_to(bands, covered_cm) and covered_cm >= 0.0
 
     field = "infrared_bands[{index}]"
@@ -253,7 +291,7 @@ fn infrared_spectrum(given: Input, grid: Grid) -> List<InfraredBand> {
       bands.push(InfraredBand { from_cm: covered_cm, to_cm: band.from_cm, depths: clear(grid) })
     }
 
-    depths = optical_depths(band.absorption, given, grid, field)
+    depths = optical_depths(band.absorption, amounts, grid, field)
     bands.push(InfraredBand { from_cm: band.from_cm, to_cm: band.to_cm, depths })
     covered_cm = end_cm
   }
@@ -265,15 +303,14 @@ fn infrared_spectrum(given: Input, grid: Grid) -> List<InfraredBand> {
   bands
 }
 
-fn solar_spectrum(given: Input, grid: Grid) -> List<SolarBand> {
-  claim if succeeds { has_solar_of(result, given, grid) }
+fn solar_spectrum(listed: [input.SolarBand], amounts: Amounts, grid: Grid) -> List<SolarBand> {
+  claim if succeeds { has_solar_of(result, listed, amounts, grid) }
 
   var bands = List<SolarBand>(), share_left = 1.0
-  for index, band in given.solar_bands {
-    invariant bands.size == index
-      and identical(share_left, share_left_by(given.solar_bands[..index]))
+  for index, band in listed {
+    invariant bands.size == index and identical(share_left, share_left_by(listed[..index]))
 
-    depths = optical_depths(band.absorption, given, grid, "solar_bands[{index}]")
+    depths = optical_depths(band.absorption, amounts, grid, "solar_bands[{index}]")
     bands.push(SolarBand { share: band.share, depths })
     share_left -= band.share
   }
@@ -290,29 +327,32 @@ fn clear(grid: Grid) -> List<Depth> { List.filled(grid.layer_count(), Depth {}) 
 
 fn optical_depths(
   absorption: Map<Text, Absorption>,
-  given: Input,
+  amounts: Amounts,
   grid: Grid,
   field: Str,
 ) -> List<Depth> {
-  claim if succeeds { are_depths_of(result, absorption.entry_list(), given, grid) }
+  claim if succeeds {
+    are_depths_of(result, absorption.entry_list(), amounts, grid)
+  }
 
   var depths = clear(grid)
   spec absorbers = absorption.entry_list()
   spec var done = 0
   for name, strength in absorption {
     invariant 0 <= done <= absorbers.size and identical(_rest.entry_list(), absorbers[done..])
-    invariant are_depths_of(depths, absorbers[..done], given, grid)
+    invariant are_depths_of(depths, absorbers[..done], amounts, grid)
 
-    amount = amounts_of(given, name, grid) else fail invalid(field, "no amount is given for {name}")
+    amount =
+      amounts_of(amounts, name, grid) else fail invalid(field, "no amount is given for {name}")
     spec done += 1
     for layer in 0..depths.size {
       invariant depths.size == grid.layer_count()
       invariant every i in 0..layer {
-        identical(depths[i], depth_of(absorbers[..done], given, grid, i))
+        identical(depths[i], depth_of(absorbers[..done], amounts, grid, i))
       }
 
       invariant every i in layer..depths.size {
-        identical(depths[i], depth_of(absorbers[..done - 1], given, grid, i))
+        identical(depths[i], depth_of(absorbers[..done - 1], amounts, grid, i))
       }
 
       broadening =

@@ -1,11 +1,13 @@
 // A whole run: the equilibrium of the column as it's given, and then with the changed absorber.
+part proofs/experiment
+
 import ./change
-import ./column { Column, has_infrared_of, has_settings_of, has_solar_of, has_vapor_of }
+import ./column { Amounts, Column, has_infrared_of, has_settings_of, has_solar_of, has_vapor_of }
 import ./equilibrium { Equilibrium }
 import ./explain { explain }
 import ./input { Change, Input, invalid }
 import ./model_column { ModelColumn, fits, has_numbers_of }
-import ./pressures { are_edges_of, are_in_order, by_edges, with_edges }
+import ./pressures { are_edges_of, are_in_order, edges_of, with_edges }
 import ./search { State }
 
 pub data Results { base: Equilibrium, changed: Changed?, model: ModelColumn? = none }
@@ -16,51 +18,29 @@ pub data Unsolved { message: Text }
 
 pub fn run(given: Input) -> Results {
   // A mistake in which pressures are given, or in the levels, is bad input.
-  claim if by_edges(given) fails _ { fails input.Invalid }
-
-  // Otherwise the run is that of the edges, and so is any failure.
-  claim if succeeds { identical(result, run_by_edges(by_edges(given))) }
-  claim if by_edges(given) succeeds and run_by_edges(by_edges(given)) succeeds { succeeds }
-  claim if by_edges(given) succeeds and run_by_edges(by_edges(given)) fails Unsolved(why) {
-    fails Unsolved(why)
-  }
-
-  claim if by_edges(given) succeeds and run_by_edges(by_edges(given)) fails input.Invalid(why) {
-    fails input.Invalid(why)
-  }
+  claim if edges_of(given) fails _ { fails input.Invalid }
 
   // Nothing is solved with a level that's out of order, or that isn't above the surface.
   claim if succeeds and given.pressure_levels_hpa is some(levels) {
     given.surface_pressure_hpa is some(surface) and are_in_order(levels, surface)
   }
 
-  run_by_edges(by_edges(given))
-}
-
-// Whoever works the edges out by hand gets the results that the levels gave.
-pub proof fn levels_match_their_edges(given: Input, edges: List<F64>) {
-  require given.pressure_levels_hpa is some(levels)
-    and given.surface_pressure_hpa is some(surface)
-    and are_edges_of(edges, levels, surface)
-  require run(given) returns _
-
-  claim run(with_edges(given, edges)) succeeds
-  claim identical(run(with_edges(given, edges)), run(given))
-}
-
-fn run_by_edges(given: Input) -> Results {
   // The reference is that of the input without its model, and so is any failure to find it.
+  spec reference_columns = Columns(given.without_model())
   claim if succeeds {
-    identical(Results { ..result, model: none }, solve_reference(given.without_model()))
+    identical(Results { ..result, model: none }, solve_columns(reference_columns))
   }
 
   spec is_valid = if given.model is some(own) {
-    given.pressure_edges_hpa is some(edges_hpa) and fits(own, edges_hpa.size - 1)
+    edges_of(given) succeeds and fits(own, edges_of(given).size - 1)
   }
 
-  claim if is_valid and solve_reference(given.without_model()) succeeds { succeeds }
-  claim if is_valid and solve_reference(given.without_model()) fails Unsolved(why) {
-    fails Unsolved(why)
+  claim if is_valid and reference_columns returns columns {
+    if solve_columns(columns) succeeds { succeeds }
+  }
+
+  claim if is_valid and reference_columns returns columns {
+    if solve_columns(columns) fails Unsolved(why) { fails Unsolved(why) }
   }
 
   // A model that doesn't fit is bad input, even if there's no equilibrium. Any other is kept whole.
@@ -72,69 +52,98 @@ fn run_by_edges(given: Input) -> Results {
     }
   }
 
-  // A mistake in the model is reported before any search, and the searches never see the model.
+  // Every mistake in the input is reported before any search, and the searches never see the model.
   reference = given.without_model()
-  own = given.model else return solve_reference(reference)
-  model = ModelColumn(own, Column(reference).grid)
-  Results { ..solve_reference(reference), model }
+  model = given.model.map(own => ModelColumn(own, Column(reference).grid))
+  Results { ..solve_columns(Columns(reference)), model }
 }
 
-fn solve_reference(given: Input) -> Results {
-  // The first equilibrium is that of the given column.
-  claim if succeeds { is_column_of(result.base.column, given) }
+// The column as it's given, and as the change leaves it.
+data Columns { base: Column, changed: ChangedColumn? }
+data ChangedColumn { change: Change, column: Column }
+
+fn Columns.new(given: Input) -> Columns {
+  claim if Column(given) fails _ { fails input.Invalid }
+  claim if succeeds { is_column_of(result.base, given) }
 
   // There's a second just when a change was asked for, and it's that of the changed input.
   claim if succeeds { (result.changed is none) == (given.change is none) }
   claim if succeeds and result.changed is some(changed) {
     identical(given.change, some(changed.change))
-      and is_column_of(changed.found.column, change.apply(given, changed.change))
+      and is_column_of(changed.column, change.apply(given, changed.change))
   }
 
   // So the two have the same sunlight, surface, convection and limits.
-  claim if succeeds and result.changed is some(changed) {
-    has_settings_of(changed.found.column, given)
-  }
+  claim if succeeds and result.changed is some(changed) { has_settings_of(changed.column, given) }
 
-  // The first is found from a cold start, and the second from the first.
-  claim if succeeds {
-    is_found_from(result.base, search.cold_start(result.base.column))
-  }
-
-  claim if succeeds and result.changed is some(changed) {
-    is_found_from(changed.found, result.base.state)
-  }
-
-  column = Column(given)
-  wanted = given.change else return Results { base: solve_base(column), changed: none }
-
-  // Any mistake in the input is reported before the first search.
+  base = Column(given)
+  wanted = given.change else return Columns { base, changed: none }
   changed_input = change.apply(given, wanted)
-  changed_column = Column(changed_input) catch e { fail invalid("after the change", e.message) }
-  base = solve_base(column)
-
-  // Going on from the first equilibrium keeps to its branch, if the column has several.
-  found =
-    solve(changed_column, base.state, "no equilibrium with {wanted.absorber} x {wanted.factor}")
-  Results { base, changed: Changed { change: wanted, found } }
+  column = Column(changed_input) catch e { fail invalid("after the change", e.message) }
+  Columns { base, changed: ChangedColumn { change: wanted, column } }
 }
 
 spec fn is_column_of(column: Column, given: Input) -> Bool {
   has_settings_of(column, given)
     and has_vapor_of(column, given)
-    and has_infrared_of(column.infrared_bands, given, column.grid)
-    and has_solar_of(column.solar_bands, given, column.grid)
+    and has_infrared_of(column.infrared_bands, given.infrared_bands, Amounts(given), column.grid)
+    and has_solar_of(column.solar_bands, given.solar_bands, Amounts(given), column.grid)
 }
 
-spec fn is_found_from(found: Equilibrium, start: State) -> Bool {
-  search.search(found.column, start) is :settled(state) and identical(state, found.state)
+fn solve_columns(columns: Columns) -> Results {
+  // The first equilibrium is found from a cold start, and the second from the first.
+  claim if succeeds {
+    is_found_from(result.base, columns.base, search.cold_start(columns.base))
+  }
+
+  claim if succeeds {
+    match columns.changed {
+      none => result.changed is none
+      some(wanted) => result.changed is some(changed)
+        and identical(changed.change, wanted.change)
+        and is_found_from(changed.found, wanted.column, result.base.state)
+    }
+  }
+
+  base = solve_or_explain(columns.base, search.cold_start(columns.base), "no equilibrium")
+  wanted = columns.changed else return Results { base, changed: none }
+
+  // Going on from the first equilibrium keeps to its branch, if the column has several.
+  heading = "no equilibrium with {wanted.change.absorber} x {wanted.change.factor}"
+  found = solve_or_explain(wanted.column, base.state, heading)
+  Results { base, changed: Changed { change: wanted.change, found } }
 }
 
-fn solve_base(column: Column) -> Equilibrium {
-  solve(column, search.cold_start(column), "no equilibrium")
+spec fn is_found_from(found: Equilibrium, column: Column, start: State) -> Bool {
+  identical(found.column, column)
+    and search.search(column, start) is :settled(state)
+    and identical(state, found.state)
 }
 
-fn solve(column: Column, start: State, heading: Str) -> Equilibrium {
+// Finds one equilibrium, or fails with a message that starts with `heading` and says why not.
+fn solve_or_explain(column: Column, start: State, heading: Str) -> Equilibrium {
   equilibrium.solve(column, start) catch e {
     fail Unsolved { message: "{heading}: {explain(column, start, e)}" }
   }
+}
+
+// Whoever works the edges out by hand gets the results that the levels gave, or the same failure.
+pub proof fn levels_match_their_edges(given: Input, edges: List<F64>) {
+  require given.pressure_levels_hpa is some(levels)
+    and given.surface_pressure_hpa is some(surface)
+    and are_edges_of(edges, levels, surface)
+  require edges_of(given) returns _
+
+  spec by_hand = with_edges(given, edges)
+  claim if run(given) succeeds { identical(run(by_hand), run(given)) }
+  claim if run(by_hand) succeeds { run(given) succeeds }
+  claim if run(by_hand) fails Unsolved(why) { run(given) fails Unsolved(why) }
+  claim if run(by_hand) fails input.Invalid(why) { run(given) fails input.Invalid(why) }
+
+  unfold run
+  reference = given.without_model()
+  prove identical(edges_of(reference), edges)
+  prove identical(by_hand.without_model(), with_edges(reference, edges))
+  same_by_edges(reference, edges)
+  both_same_by_edges(reference, edges)
 }

@@ -7,7 +7,8 @@ pub type Positive = F64 where it > 0.0, "must be above 0"
 pub type Cosine = F64 where 0.0 < it <= 1.0, "must be above 0 and at most 1"
 
 pub data Input is Json {
-  // Either the edges, or the levels and the surface pressure. `pressures.by_edges` checks that.
+  // Either the edges, or the levels and the surface pressure. `pressures.edges_of` checks that,
+  // and is how the rest of the program gets a column's edges.
   pressure_edges_hpa: List<F64>? = none,
   pressure_levels_hpa: List<F64>? = none,
   surface_pressure_hpa: F64? = none,
@@ -85,12 +86,18 @@ pub data Invalid { message: Text }
 
 pub fn invalid(field: Str, reason: Str) -> Invalid { Invalid { message: "{field}: {reason}" } }
 
-pub fn no_pressures() -> Invalid { invalid("pressure_edges_hpa", "is needed") }
+// An input needs one of its two lists of pressures.
+pub fn listed_pressures(edges_hpa: List<F64>?, levels_hpa: List<F64>?) -> List<F64> {
+  levels_hpa else edges_hpa else fail invalid("pressure_edges_hpa", "is needed")
+}
 
 pub fn parse(source: [u8]) -> Input {
   given = json.decode_strict<Input>(source, accepts_non_finite: false) catch e {
     // If several fields are missing, the pressures are the ones that are named.
-    if e.cause is :missing and has_neither_list(source) { fail no_pressures() }
+    if e.cause is :missing and reread<PressureLists>(source) is some(lists) {
+      _ = listed_pressures(lists.pressure_edges_hpa, lists.pressure_levels_hpa)
+    }
+
     fail if e.path.is_empty() {
       Invalid { message: "the input {e}" }
     } else {
@@ -99,23 +106,21 @@ pub fn parse(source: [u8]) -> Input {
   }
 
   // A null would otherwise exit with 0, as a model that agrees does.
-  if given.model is none and has_model_field(source) {
+  if given.model is none and reread<ModelField>(source) is some(ModelField { model: some(_) }) {
     fail invalid("model", "can't be null; leave it out to run with no comparison")
   }
 
   given
 }
 
-fn has_model_field(source: [u8]) -> Bool {
-  document = json.parse(source) catch _ { panic("the source was already decoded") }
-  document.root().get("model") is not none
-}
-
 data PressureLists is Json { pressure_edges_hpa: List<F64>?, pressure_levels_hpa: List<F64>? }
 
-fn has_neither_list(source: [u8]) -> Bool {
-  lists = json.decode<PressureLists>(source) catch _ { return false }  // One of them is malformed.
-  lists.pressure_edges_hpa is none and lists.pressure_levels_hpa is none
+// Unlike an Input's `model`, this is none only if it's left out.
+data ModelField is Json { model: json.RawJson? }
+
+// Reads a few of the source's fields, whatever the others hold. It's none if those are malformed.
+fn reread<Fields: Json + Owned>(source: [u8]) -> Fields? {
+  json.decode<Fields>(source) catch _ { return none }
 }
 
 // Returns a value for each layer. `field` names the profile in a failure.

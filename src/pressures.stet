@@ -1,12 +1,11 @@
-// Works out a column's edges from the pressures at its levels.
+// Finds a column's edges, which the input either lists or leaves to be worked out from levels.
 import ./grid { midway }
-import ./input { Input, invalid, no_pressures }
+import ./input { Input, invalid, listed_pressures }
 
 const levels_field = "pressure_levels_hpa"
 const surface_field = "surface_pressure_hpa"
 
-// The same input as if its pressures had been given as edges. The rest of a run sees only this.
-pub fn by_edges(given: Input) -> Input {
+pub fn edges_of(given: Input) -> List<F64> {
   claim succeeds
     == match (given.pressure_edges_hpa, given.pressure_levels_hpa, given.surface_pressure_hpa) {
       (some(_), none, none) => true
@@ -15,22 +14,15 @@ pub fn by_edges(given: Input) -> Input {
       else => false
     }
 
-  // An input that has edges is left as it is, and one that has levels gets nothing but its edges.
-  claim if succeeds and given.pressure_levels_hpa is none { identical(result, given) }
-  claim if succeeds and given.pressure_levels_hpa is some(levels) {
-    given.surface_pressure_hpa is some(surface)
-      and result.pressure_edges_hpa is some(edges)
-      and are_edges_of(edges, levels, surface)
-      and identical(result, with_edges(given, edges))
-  }
+  claim if succeeds { are_edges_for(result, given) }
 
-  levels_hpa = given.pressure_levels_hpa else {
-    if given.pressure_edges_hpa is none { fail no_pressures() }
+  listed_hpa = listed_pressures(given.pressure_edges_hpa, given.pressure_levels_hpa)
+  if given.pressure_levels_hpa is none {
     if given.surface_pressure_hpa is not none {
       fail invalid(surface_field, "can't be given with pressure_edges_hpa")
     }
 
-    return given
+    return listed_hpa
   }
 
   if given.pressure_edges_hpa is not none {
@@ -39,11 +31,15 @@ pub fn by_edges(given: Input) -> Input {
 
   surface_hpa =
     given.surface_pressure_hpa else fail invalid(surface_field, "is needed with {levels_field}")
-  Input {
-    ..given,
-    pressure_edges_hpa: edges_between(levels_hpa, surface_hpa),
-    pressure_levels_hpa: none,
-    surface_pressure_hpa: none,
+  edges_between(listed_hpa, surface_hpa)
+}
+
+// These are the input's own edges, or the ones that follow from its levels.
+pub spec fn are_edges_for(edges: [F64], given: Input) -> Bool {
+  match (given.pressure_edges_hpa, given.pressure_levels_hpa, given.surface_pressure_hpa) {
+    (some(listed), none, none) => identical(edges, listed[..])
+    (none, some(levels), some(surface)) => are_edges_of(edges, levels, surface)
+    else => false
   }
 }
 
