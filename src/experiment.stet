@@ -17,12 +17,12 @@ pub data Changed { change: Change, found: Equilibrium }
 pub data Unsolved { message: Text }
 
 pub fn run(given: Input) -> Results {
-  // A mistake in which pressures are given, or in the levels, is bad input.
+  // A mistake in which pressures are given, or in the nominal ones, is bad input.
   claim if edges_of(given) fails _ { fails input.Invalid }
 
-  // Nothing is solved with a level that's out of order, or that isn't above the surface.
-  claim if succeeds and given.pressure_levels_hpa is some(levels) {
-    given.surface_pressure_hpa is some(surface) and are_in_order(levels, surface)
+  // Nothing is solved with a nominal pressure that's out of order, or that isn't above the surface.
+  claim if succeeds and given.pressure_levels_hpa is some(nominals) {
+    given.surface_pressure_hpa is some(surface) and are_in_order(nominals, surface)
   }
 
   // The reference is that of the input without its model, and so is any failure to find it.
@@ -127,11 +127,12 @@ fn solve_or_explain(column: Column, start: State, heading: Str) -> Equilibrium {
   }
 }
 
-// Whoever works the edges out by hand gets the results that the levels gave, or the same failure.
-pub proof fn levels_match_their_edges(given: Input, edges: List<F64>) {
-  require given.pressure_levels_hpa is some(levels)
+// Whoever works the edges out by hand gets the results that the nominal pressures gave, or the same
+// failure.
+pub proof fn nominals_match_their_edges(given: Input, edges: List<F64>) {
+  require given.pressure_levels_hpa is some(nominals)
     and given.surface_pressure_hpa is some(surface)
-    and are_edges_of(edges, levels, surface)
+    and are_edges_of(edges, nominals, surface)
   require edges_of(given) returns _
 
   spec by_hand = with_edges(given, edges)

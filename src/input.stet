@@ -7,8 +7,8 @@ pub type Positive = F64 where it > 0.0, "must be above 0"
 pub type Cosine = F64 where 0.0 < it <= 1.0, "must be above 0 and at most 1"
 
 pub data Input is Json {
-  // Either the edges, or the levels and the surface pressure. `pressures.edges_of` checks that,
-  // and is how the rest of the program gets a column's edges.
+  // Either the edges, or the layers' nominal pressures and the surface's. `pressures.edges_of`
+  // checks that, and is how the rest of the program gets a column's edges.
   pressure_edges_hpa: List<F64>? = none,
   pressure_levels_hpa: List<F64>? = none,
   surface_pressure_hpa: F64? = none,
@@ -87,8 +87,8 @@ pub data Invalid { message: Text }
 pub fn invalid(field: Str, reason: Str) -> Invalid { Invalid { message: "{field}: {reason}" } }
 
 // An input needs one of its two lists of pressures.
-pub fn listed_pressures(edges_hpa: List<F64>?, levels_hpa: List<F64>?) -> List<F64> {
-  levels_hpa else edges_hpa else fail invalid("pressure_edges_hpa", "is needed")
+pub fn listed_pressures(edges_hpa: List<F64>?, nominals_hpa: List<F64>?) -> List<F64> {
+  nominals_hpa else edges_hpa else fail invalid("pressure_edges_hpa", "is needed")
 }
 
 pub fn parse(source: [u8]) -> Input {

@@ -42,8 +42,8 @@ data PlainColumn {
   gas: List<F64>,
   haze: List<F64>,
   convection: input.Convection,
-  own_vapor: List<F64>? = none,   // It takes the place of the humidities.
-  levels_hpa: List<F64>? = none,  // The input has these in place of the edges.
+  own_vapor: List<F64>? = none,     // It takes the place of the humidities.
+  nominals_hpa: List<F64>? = none,  // The input has these in place of the edges.
 }
 
 const cut_cm = 700.0
@@ -75,20 +75,21 @@ fn PlainColumn.new(case: Case, is_changed: Bool) -> PlainColumn {
   }
 }
 
-// A column with a level at each of this one's middles, and the edges that follow from those.
-fn PlainColumn.by_levels(self) -> PlainColumn {
-  levels_hpa = List.filled_by(@surface(), layer => @pressure(layer))
-  means_hpa = List.filled_by(@surface() - 1, i => (levels_hpa[i] + levels_hpa[i + 1]) / 2.0)
-  PlainColumn { ..self, edges_hpa: [0.0] + means_hpa + [@edges_hpa[@surface()]], levels_hpa }
+// A column with a nominal pressure at each of this one's middles, and the edges that follow from
+// those.
+fn PlainColumn.by_nominals(self) -> PlainColumn {
+  nominals_hpa = List.filled_by(@surface(), layer => @pressure(layer))
+  means_hpa = List.filled_by(@surface() - 1, i => (nominals_hpa[i] + nominals_hpa[i + 1]) / 2.0)
+  PlainColumn { ..self, edges_hpa: [0.0] + means_hpa + [@edges_hpa[@surface()]], nominals_hpa }
 }
 
 fn by_layer(values: [F64]) -> input.Profile { :by_layer(values.map(v => input.Fraction(v))) }
 
 fn PlainColumn.input(self, changed: Absorber) -> Input {
   Input {
-    pressure_edges_hpa: if @levels_hpa is none { @edges_hpa } else { none },
-    pressure_levels_hpa: @levels_hpa,
-    surface_pressure_hpa: if @levels_hpa is none { none } else { @edges_hpa[@surface()] },
+    pressure_edges_hpa: if @nominals_hpa is none { @edges_hpa } else { none },
+    pressure_levels_hpa: @nominals_hpa,
+    surface_pressure_hpa: if @nominals_hpa is none { none } else { @edges_hpa[@surface()] },
     sunlight_w_m2: @sunlight,
     cos_zenith: @cos_zenith,
     surface_albedo: @albedo,
@@ -305,11 +306,11 @@ fn PlainColumn.compare(self, steady: Steady, summary: Summary) {
   }
 }
 
-fn Case.compare(self, by_levels: Bool = false) {
+fn Case.compare(self, by_nominals: Bool = false) {
   var base = PlainColumn(self, is_changed: false), changed = PlainColumn(self, is_changed: true)
-  if by_levels {
-    base = base.by_levels()
-    changed = changed.by_levels()
+  if by_nominals {
+    base = base.by_nominals()
+    changed = changed.by_nominals()
   }
 
   report = Report(experiment.run(base.input(@changed)))
@@ -333,9 +334,9 @@ test "a run agrees with the plain model, before and after the change" (case: Cas
   case.compare()
 }
 
-test "a run that's given pressure levels agrees with the plain model" (case: Case) {
+test "a run that's given nominal pressures agrees with the plain model" (case: Case) {
   set_time_limit(120s)
-  case.compare(by_levels: true)
+  case.compare(by_nominals: true)
 }
 
 test "a warm, humid column agrees with the plain model, for each convection and each change" {

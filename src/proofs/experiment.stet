@@ -1,4 +1,4 @@
-// The lemmas behind `levels_match_their_edges`.
+// The lemmas behind `nominals_match_their_edges`.
 part of experiment
 
 // Giving the edges that an input's pressures lead to makes the same column, or the same mistake.
