@@ -6,40 +6,25 @@ import ./column { Column }
 import ./equilibrium { Equilibrium }
 import ./lapse
 import ./model_column { Fluxes, Limits, ModelColumn }
-import ./radiation { Budget, Flux, Stream, radiation_at }
-import ./summary { kelvin_per_day }
+import ./radiation { Flux, Stream, radiation_at }
+import ./rows { Edge, Layer }
 
 pub data Comparison {
   agrees: Bool,
   surface_temperature_k: F64,
   surface_difference_k: F64,
-  layers: List<Layer>,
-  edges: List<Edge>,
+  layers: List<Layer<Departure>>,
+  edges: List<Edge<NetRadiation>>,  // with the radiation at the model's temperatures
   flux_differences: Fluxes,
   limits: Limits = Limits {},  // Only the tables show these.
 }
 
 pub Comparison is Json { skip limits }
 
-pub data Layer {
-  pressure_hpa: F64,
-  temperature_k: F64,
-  difference_k: F64,
-  unstable_k: F64,
-  vapor_kg_kg: F64,
-  solar_heating_k_day: F64,
-  infrared_heating_k_day: F64,
-}
+// How much warmer a layer is than the equilibrium's, and how much colder than air lifted to it.
+pub data Departure { difference_k: F64, unstable_k: F64 }
 
-// The radiation that's worked out at the model's temperatures.
-pub data Edge {
-  pressure_hpa: F64,
-  solar_down_w_m2: F64,
-  solar_up_w_m2: F64,
-  infrared_down_w_m2: F64,
-  infrared_up_w_m2: F64,
-  net_down_w_m2: F64,
-}
+pub data NetRadiation { net_down_w_m2: F64 }
 
 pub fn Comparison.new(base: Equilibrium, model: ModelColumn) -> Comparison {
   // It agrees just when every difference that it reports is within the user's limits.
@@ -48,7 +33,10 @@ pub fn Comparison.new(base: Equilibrium, model: ModelColumn) -> Comparison {
   // Every level is reported, with the model's temperature less the equilibrium's.
   claim result.layers.size == base.column.grid.edges_hpa.size - 1
   claim every index, layer in result.layers {
-    identical(layer.difference_k, model.temperatures_k[index] - base.state.temperatures_k[index])
+    identical(
+      layer.detail.value.difference_k,
+      model.temperatures_k[index] - base.state.temperatures_k[index],
+    )
   }
 
   claim identical(
@@ -83,10 +71,13 @@ pub fn Comparison.new(base: Equilibrium, model: ModelColumn) -> Comparison {
     surface_temperature_k: model.temperatures_k[surface],
     surface_difference_k: differences_k[surface],
     layers: List.filled_by(surface, index => {
-      Layer(column, index, model.temperatures_k, differences_k[index], radiation.levels[index])
+      unstable_k = instability_k(column, index, model.temperatures_k)
+      detail = Departure { difference_k: differences_k[index], unstable_k }
+      Layer(column, index, model.temperatures_k[index], radiation.levels[index], detail)
     }),
     edges: List.filled_by(column.grid.level_count(), index => {
-      Edge(column.grid.edges_hpa[index], radiation.edges[index])
+      flux = radiation.edges[index]
+      Edge(column.grid.edges_hpa[index], flux, NetRadiation { net_down_w_m2: flux.net_down() })
     }),
     flux_differences,
     limits: model.limits,
@@ -96,7 +87,7 @@ pub fn Comparison.new(base: Equilibrium, model: ModelColumn) -> Comparison {
 spec fn is_within(compared: Comparison, limits: Limits) -> Bool {
   fluxes = compared.flux_differences
   compared.surface_difference_k.abs() <= limits.within_k
-    and every layer in compared.layers { layer.difference_k.abs() <= limits.within_k }
+    and every layer in compared.layers { layer.detail.value.difference_k.abs() <= limits.within_k }
     and are_small(fluxes.solar_down_w_m2, limits.within_w_m2)
     and are_small(fluxes.solar_up_w_m2, limits.within_w_m2)
     and are_small(fluxes.infrared_down_w_m2, limits.within_w_m2)
@@ -219,36 +210,9 @@ fn are_within(limits: Limits, differences_k: [F64], flux_differences: Fluxes) ->
     })
 }
 
-fn Layer.new(
-  column: Column,
-  index: Int,
-  temperatures_k: [F64],
-  difference_k: F64,
-  budget: Budget,
-) -> Layer {
-  kelvin = temperatures_k[index]
-  lifted_k = lapse.lifted_k(column, index, temperatures_k[index + 1])
-  mass = column.grid.mass_kg_m2(index)
-  Layer {
-    pressure_hpa: column.grid.pressure_hpa(index),
-    temperature_k: kelvin,
-    difference_k,
-    unstable_k: if kelvin < lifted_k { lifted_k - kelvin } else { 0.0 },
-    vapor_kg_kg: column.vapor_kg_kg(index, kelvin),
-    solar_heating_k_day: kelvin_per_day(budget.solar_absorbed, mass),
-    infrared_heating_k_day: kelvin_per_day(budget.infrared_absorbed - budget.emitted, mass),
-  }
-}
-
-fn Edge.new(pressure_hpa: F64, flux: Flux) -> Edge {
-  Edge {
-    pressure_hpa,
-    solar_down_w_m2: flux.solar_down,
-    solar_up_w_m2: flux.solar_up,
-    infrared_down_w_m2: flux.infrared_down,
-    infrared_up_w_m2: flux.infrared_up,
-    net_down_w_m2: flux.net_down(),
-  }
+fn instability_k(column: Column, layer: Int, temperatures_k: [F64]) -> F64 {
+  lifted_k = lapse.lifted_k(column, layer, temperatures_k[layer + 1])
+  if temperatures_k[layer] < lifted_k { lifted_k - temperatures_k[layer] } else { 0.0 }
 }
 
 pub data WorstTemperature { level: Int, difference_k: F64 }
@@ -256,7 +220,7 @@ pub data WorstFlux { edge: Int, stream: Stream, difference_w_m2: F64 }
 
 // A tie goes to the highest level.
 pub fn Comparison.worst_temperature(self) -> WorstTemperature {
-  var differences_k = @layers.map(layer => layer.difference_k)
+  var differences_k = @layers.map(layer => layer.detail.value.difference_k)
   differences_k.push(@surface_difference_k)
   level =
     differences_k.find_max_by(difference => difference.abs()) else panic("a column has a surface")

@@ -57,8 +57,9 @@ test "an unstable layer doesn't affect the verdict, and there's none if convecti
   expect dry.agrees
 
   // Air at 300 K cools to 219.136 K between 750 and 250 hPa.
-  expect dry.layers[0].unstable_k.is_near(169.136, 1e-3) and dry.layers[1].unstable_k == 0.0
-  expect compare(gray(2, 1.0), model).layers.all(layer => layer.unstable_k == 0.0)
+  expect dry.layers[0].detail.value.unstable_k.is_near(169.136, 1e-3)
+    and dry.layers[1].detail.value.unstable_k == 0.0
+  expect compare(gray(2, 1.0), model).layers.all(layer => layer.detail.value.unstable_k == 0.0)
 }
 
 test "the model's vapor replaces the column's, even if that leaves every layer clear" {
@@ -89,7 +90,10 @@ fn two_layers() -> Comparison { compare(gray(2, 1.0), exact_model(gray(2, 1.0)))
 
 test "the worst temperature is the largest in size, and the highest of those" (drawn: [Small; 3]) {
   var comparison = two_layers()
-  for layer in 0..2 { comparison.layers[layer].difference_k = F64(drawn[layer]) }
+  for layer in 0..2 {
+    comparison.layers[layer].detail.value.difference_k = F64(drawn[layer])
+  }
+
   comparison.surface_difference_k = F64(drawn[2])
 
   level = [0, 1, 2].sorted_by(at => (-drawn[at].abs(), at))[0]

@@ -286,12 +286,12 @@ fn PlainColumn.compare(self, steady: Steady, summary: Summary) {
     expect edge.solar_up_w_m2.is_near(streams[i].solar_up, 1e-3)
     expect edge.infrared_down_w_m2.is_near(streams[i].infrared_down, 1e-3)
     expect edge.infrared_up_w_m2.is_near(streams[i].infrared_up, 1e-3)
-    expect edge.convective_up_w_m2.is_near(streams[i].net(), 1e-3)
+    expect edge.detail.value.convective_up_w_m2.is_near(streams[i].net(), 1e-3)
   }
 
   for i, layer in summary.layers {
     is_convective = steady.rising[i] > 0.0 or steady.rising[i + 1] > 0.0
-    expect (layer.label is :convective) == is_convective
+    expect (layer.detail.value.label is :convective) == is_convective
     expect is_convective
       == summary.convecting_regions.any(span => span.top_hpa < @pressure(i) < span.bottom_hpa)
     expect layer.pressure_hpa.is_near(@pressure(i), 1e-9)
@@ -445,8 +445,8 @@ test "a comparison finds the departures that were put in the plain model's colum
     lifted_k = if case.slope is :off { 0.0 } else { plain.lift(i, temperatures[i + 1]) }
     expect layer.pressure_hpa.is_near(plain.pressure(i), 1e-9)
     expect layer.temperature_k == temperatures[i]
-    expect layer.difference_k.is_near(offsets_k[i], 1e-4)
-    expect layer.unstable_k.is_near(max(lifted_k - temperatures[i], 0.0), 1e-4)
+    expect layer.detail.value.difference_k.is_near(offsets_k[i], 1e-4)
+    expect layer.detail.value.unstable_k.is_near(max(lifted_k - temperatures[i], 0.0), 1e-4)
     expect layer.vapor_kg_kg.is_near(plain.vapor(i, temperatures[i]), 1e-12)
 
     per_day = 86400.0 / 1004.0 / plain.mass(i)
@@ -462,7 +462,7 @@ test "a comparison finds the departures that were put in the plain model's colum
     expect edge.solar_up_w_m2.is_near(streams[i].solar_up, 1e-6)
     expect edge.infrared_down_w_m2.is_near(streams[i].infrared_down, 1e-6)
     expect edge.infrared_up_w_m2.is_near(streams[i].infrared_up, 1e-6)
-    expect edge.net_down_w_m2.is_near(streams[i].net(), 1e-6)
+    expect edge.detail.value.net_down_w_m2.is_near(streams[i].net(), 1e-6)
   }
 
   var agrees = offsets_k.all(offset => offset.abs() <= own.within_k)

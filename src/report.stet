@@ -6,7 +6,8 @@ import ./comparison { Comparison }
 import ./experiment { Results }
 import ./radiation { Stream }
 import ./response { Response }
-import ./summary { Edge, Layer, Summary }
+import ./rows { Edge, Layer }
+import ./summary { Balance, Mixing, Summary }
 
 pub data Report { equilibrium: Summary, response: Response?, comparison: Comparison? = none }
 
@@ -79,7 +80,7 @@ fn convecting_regions(summary: Summary) -> Text {
     .join(", ")
 }
 
-fn layer_table(layers: [Layer]) -> Text {
+fn layer_table(layers: [Layer<Mixing>]) -> Text {
   var rows: List<List<Text>> = [
     ["layer", "pressure", "temperature", "label", "vapor", "solar", "infrared"],
     ["", "hPa", "K", "", "kg/kg", "K/day", "K/day"],
@@ -90,7 +91,7 @@ fn layer_table(layers: [Layer]) -> Text {
       "{index + 1}",
       pressure(layer.pressure_hpa),
       fixed(layer.temperature_k),
-      "{layer.label.name}",
+      "{layer.detail.value.label.name}",
       scientific(layer.vapor_kg_kg),
       fixed(layer.solar_heating_k_day),
       fixed(layer.infrared_heating_k_day),
@@ -100,7 +101,7 @@ fn layer_table(layers: [Layer]) -> Text {
   "Layers\n" + numbers(rows)
 }
 
-fn edge_table(edges: [Edge]) -> Text {
+fn edge_table(edges: [Edge<Balance>]) -> Text {
   var rows: List<List<Text>> = [
     ["pressure", "solar", "solar", "infrared", "infrared", "convective", "net"],
     ["hPa", "down", "up", "down", "up", "up", "down"],
@@ -113,8 +114,8 @@ fn edge_table(edges: [Edge]) -> Text {
       fixed(edge.solar_up_w_m2),
       fixed(edge.infrared_down_w_m2),
       fixed(edge.infrared_up_w_m2),
-      fixed(edge.convective_up_w_m2),
-      fixed(edge.net_down_w_m2),
+      fixed(edge.detail.value.convective_up_w_m2),
+      fixed(edge.detail.value.net_down_w_m2),
     ])
   }
 
@@ -147,7 +148,7 @@ fn warming_table(response: Response) -> Text {
       "{index + 1}",
       pressure(layer.pressure_hpa),
       fixed(layer.temperature_k),
-      "{layer.label.name}",
+      "{layer.detail.value.label.name}",
       signed(response.layer_warming_k[index]),
     ])
   }
@@ -196,8 +197,8 @@ fn model_layer_table(compared: Comparison) -> Text {
       "{index + 1}",
       pressure(layer.pressure_hpa),
       fixed(layer.temperature_k),
-      signed(layer.difference_k),
-      fixed(layer.unstable_k),
+      signed(layer.detail.value.difference_k),
+      fixed(layer.detail.value.unstable_k),
       scientific(layer.vapor_kg_kg),
       fixed(layer.solar_heating_k_day),
       fixed(layer.infrared_heating_k_day),
@@ -220,7 +221,7 @@ fn model_edge_table(compared: Comparison) -> Text {
       fixed(edge.solar_up_w_m2),
       fixed(edge.infrared_down_w_m2),
       fixed(edge.infrared_up_w_m2),
-      fixed(edge.net_down_w_m2),
+      fixed(edge.detail.value.net_down_w_m2),
     ])
   }
 

@@ -1,6 +1,7 @@
 // In a real equilibrium many numbers agree, such as what comes in and what goes out. These made-up
 // ones all differ, so a table can't show one in place of another.
-import ./summary { Span }
+import format { Flat }
+import ./summary { Balance, Mixing, Span }
 
 fn made_up(from: F64, convection_top_hpa: F64?) -> Summary {
   Summary {
@@ -17,7 +18,9 @@ fn made_up(from: F64, convection_top_hpa: F64?) -> Summary {
       Layer {
         pressure_hpa: from + 9.0,
         temperature_k: from + 10.0,
-        label: if convection_top_hpa is none { :radiative } else { :convective },
+        detail: Flat(Mixing {
+          label: if convection_top_hpa is none { :radiative } else { :convective },
+        }),
         vapor_kg_kg: from + 11.0,
         solar_heating_k_day: from + 12.0,
         infrared_heating_k_day: from + 13.0,
@@ -30,8 +33,7 @@ fn made_up(from: F64, convection_top_hpa: F64?) -> Summary {
         solar_up_w_m2: from + 16.0,
         infrared_down_w_m2: from + 17.0,
         infrared_up_w_m2: from + 18.0,
-        convective_up_w_m2: from + 19.0,
-        net_down_w_m2: from + 20.0,
+        detail: Flat(Balance { convective_up_w_m2: from + 19.0, net_down_w_m2: from + 20.0 }),
       },
     ],
   }

@@ -1,9 +1,9 @@
 // The numbers that a run reports, whatever the format.
 import json { Json }
-import ./air
 import ./equilibrium { Equilibrium, Flow }
 import ./grid { Grid }
 import ./mixing { Label, Region }
+import ./rows { Edge, Layer }
 
 pub data Summary {
   surface_temperature_k: F64,
@@ -13,34 +13,18 @@ pub data Summary {
   // The top of the region that rises from the surface, if there is one.
   convection_top_hpa: F64?,
   convecting_regions: List<Span>,
-  layers: List<Layer>,
-  edges: List<Edge>,
+  layers: List<Layer<Mixing>>,
+  edges: List<Edge<Balance>>,
 }
 
 pub Summary is Json { writes_null = true }
 
 pub data Span { top_hpa: F64, bottom_hpa: F64 }
 
-pub data Layer {
-  pressure_hpa: F64,
-  temperature_k: F64,
-  label: Label,
-  vapor_kg_kg: F64,
-  solar_heating_k_day: F64,
-  infrared_heating_k_day: F64,
-}
+pub data Mixing { label: Label }
 
-pub data Edge {
-  pressure_hpa: F64,
-  solar_down_w_m2: F64,
-  solar_up_w_m2: F64,
-  infrared_down_w_m2: F64,
-  infrared_up_w_m2: F64,
-  convective_up_w_m2: F64,
-  net_down_w_m2: F64,
-}
-
-const seconds_per_day = 86400.0
+// What convection carries through an edge, and what's left over of all the flows.
+pub data Balance { convective_up_w_m2: F64, net_down_w_m2: F64 }
 
 pub fn Summary.new(found: Equilibrium) -> Summary {
   // The totals that are reported agree within the tolerance, and not just the ones that were
@@ -60,7 +44,7 @@ pub fn Summary.new(found: Equilibrium) -> Summary {
   claim result.layers.size == found.column.grid.edges_hpa.size - 1
   claim every index, layer in result.layers {
     layer.temperature_k == found.state.temperatures_k[index]
-      and layer.label == mixing.label(found.state.mixed, index)
+      and layer.detail.value.label == mixing.label(found.state.mixed, index)
   }
 
   claim result.surface_temperature_k
@@ -94,25 +78,26 @@ pub fn Summary.new(found: Equilibrium) -> Summary {
     convecting_regions: regions
       .filter(region => region.is_convecting())
       .map(region => Span(grid, region)),
-    layers: List.filled_by(grid.layer_count(), index => Layer(found, index)),
-    edges: List.filled_by(grid.level_count(), index => Edge(found, index)),
+    layers: List.filled_by(grid.layer_count(), index => layer_of(found, index)),
+    edges: List.filled_by(grid.level_count(), index => edge_of(found, index)),
   }
 }
 
-spec fn shows(edge: Edge, flow: Flow) -> Bool {
+spec fn shows(edge: Edge<Balance>, flow: Flow) -> Bool {
   identical(edge.solar_down_w_m2, flow.radiation.solar_down)
     and identical(edge.solar_up_w_m2, flow.radiation.solar_up)
     and identical(edge.infrared_down_w_m2, flow.radiation.infrared_down)
     and identical(edge.infrared_up_w_m2, flow.radiation.infrared_up)
-    and identical(edge.convective_up_w_m2, flow.convective_up)
+    and identical(edge.detail.value.convective_up_w_m2, flow.convective_up)
 }
 
-spec fn adds_up(edge: Edge, tolerance: F64) -> Bool {
+spec fn adds_up(edge: Edge<Balance>, tolerance: F64) -> Bool {
   down = edge.solar_down_w_m2 + edge.infrared_down_w_m2
   up = edge.solar_up_w_m2 + edge.infrared_up_w_m2
-  identical(edge.net_down_w_m2, down - up - edge.convective_up_w_m2)
-    and edge.net_down_w_m2.abs() <= tolerance
-    and edge.convective_up_w_m2 >= 0.0
+  balance = edge.detail.value
+  identical(balance.net_down_w_m2, down - up - balance.convective_up_w_m2)
+    and balance.net_down_w_m2.abs() <= tolerance
+    and balance.convective_up_w_m2 >= 0.0
 }
 
 fn Span.new(grid: Grid, region: Region) -> Span {
@@ -121,33 +106,13 @@ fn Span.new(grid: Grid, region: Region) -> Span {
   Span { top_hpa: grid.edges_hpa[region.top], bottom_hpa: grid.edges_hpa[bottom_edge] }
 }
 
-fn Layer.new(found: Equilibrium, index: Int) -> Layer {
-  budget = found.budgets[index]
-  mass = found.column.grid.mass_kg_m2(index)
-  Layer {
-    pressure_hpa: found.column.grid.pressure_hpa(index),
-    temperature_k: found.state.temperatures_k[index],
-    label: mixing.label(found.state.mixed, index),
-    vapor_kg_kg: found.column.vapor_kg_kg(index, found.state.temperatures_k[index]),
-    solar_heating_k_day: kelvin_per_day(budget.solar_absorbed, mass),
-    infrared_heating_k_day: kelvin_per_day(budget.infrared_absorbed - budget.emitted, mass),
-  }
+fn layer_of(found: Equilibrium, index: Int) -> Layer<Mixing> {
+  detail = Mixing { label: mixing.label(found.state.mixed, index) }
+  Layer(found.column, index, found.state.temperatures_k[index], found.budgets[index], detail)
 }
 
-// The division comes first, since one over a tiny mass could overflow.
-pub fn kelvin_per_day(heating_w_m2: F64, mass_kg_m2: F64) -> F64 {
-  heating_w_m2 / mass_kg_m2 * seconds_per_day / air.specific_heat
-}
-
-fn Edge.new(found: Equilibrium, index: Int) -> Edge {
+fn edge_of(found: Equilibrium, index: Int) -> Edge<Balance> {
   flow = found.flows[index]
-  Edge {
-    pressure_hpa: found.column.grid.edges_hpa[index],
-    solar_down_w_m2: flow.radiation.solar_down,
-    solar_up_w_m2: flow.radiation.solar_up,
-    infrared_down_w_m2: flow.radiation.infrared_down,
-    infrared_up_w_m2: flow.radiation.infrared_up,
-    convective_up_w_m2: flow.convective_up,
-    net_down_w_m2: flow.net_down(),
-  }
+  detail = Balance { convective_up_w_m2: flow.convective_up, net_down_w_m2: flow.net_down() }
+  Edge(found.column.grid.edges_hpa[index], flow.radiation, detail)
 }

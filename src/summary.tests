@@ -12,14 +12,14 @@ fn hazy(depth: F64) -> Summary {
 test "with no convection there's no top, and every layer is radiative" {
   summary = Summary(solve_cold(gray(3, 1.0)))
   expect summary.convection_top_hpa is none and summary.convecting_regions.is_empty()
-  expect summary.layers.all(layer => layer.label is :radiative)
+  expect summary.layers.all(layer => layer.detail.value.label is :radiative)
 }
 
 test "a region aloft is listed, but isn't the top of convection" {
   summary = hazy(50.0)
   expect summary.convection_top_hpa is none
   expect summary.convecting_regions == [Span { top_hpa: 0.0, bottom_hpa: 400.0 }]
-  expect summary.layers.map(layer => layer.label)
+  expect summary.layers.map(layer => layer.detail.value.label)
     == [:convective, :convective, :radiative, :radiative, :radiative]
 }
 

@@ -88,7 +88,9 @@ test "the equilibrium's own numbers differ from it by exactly 0" with scenarios 
 
     compared = json.decode_strict<Report>(outcome.stdout).comparison else panic("a model was given")
     expect compared.agrees and compared.surface_difference_k == 0.0
-    expect compared.layers.all(layer => layer.difference_k == 0.0 and layer.unstable_k == 0.0)
+    expect compared.layers.all(
+      layer => layer.detail.value.difference_k == 0.0 and layer.detail.value.unstable_k == 0.0
+    )
     for stream in Stream.all {
       expect compared.flux_differences.get(stream) is some(differences)
         and differences == List.filled(compared.edges.size, 0.0)
