@@ -7,7 +7,7 @@ import ./experiment { Results }
 import ./radiation { Stream }
 import ./response { Response }
 import ./rows { Edge, Layer }
-import ./summary { Balance, Mixing, Summary }
+import ./summary { Summary }
 
 pub data Report { equilibrium: Summary, response: Response?, comparison: Comparison? = none }
 
@@ -35,26 +35,38 @@ pub fn Report.new(results: Results) -> Report {
 pub fn Report.json(self) -> Text { json.pretty(json.encode(self)) + "\n" }
 
 pub fn Report.tables(self) -> Text {
-  var sections: List<Text> = [
-    facts(headline(@equilibrium)),
-    layer_table(@equilibrium.layers),
-    edge_table(@equilibrium.edges),
-  ]
-
+  var sections = equilibrium_sections(@equilibrium)
   if @response is some(response) {
     sections += [response_facts(response), warming_table(response)]
   }
 
-  if @comparison is some(compared) {
-    sections += [
-      comparison_facts(compared),
-      model_layer_table(compared),
-      model_edge_table(compared),
-    ]
-    if flux_difference_table(compared) is some(section) { sections.push(section) }
-  }
-
+  if @comparison is some(compared) { sections += comparison_sections(compared) }
   sections.join("\n")
+}
+
+fn equilibrium_sections(summary: Summary) -> List<Text> {
+  layers = layer_table(summary.layers, [["label"], [""]], mixing => ["{mixing.label.name}"])
+  edges = edge_table(summary.edges, [["convective", "net"], ["up", "down"]], balance => {
+    [fixed(balance.convective_up_w_m2), fixed(balance.net_down_w_m2)]
+  })
+
+  [facts(headline(summary)), "Layers\n" + layers, "Energy flows at the edges, in W/m2\n" + edges]
+}
+
+fn comparison_sections(compared: Comparison) -> List<Text> {
+  layers = layer_table(compared.layers, [["difference", "unstable"], ["K", "K"]], departure => {
+    [signed(departure.difference_k), fixed(departure.unstable_k)]
+  })
+
+  edges = edge_table(compared.edges, [["net"], ["down"]], net => [fixed(net.net_down_w_m2)])
+  var sections: List<Text> = [
+    comparison_facts(compared),
+    "The model's layers\n" + layers,
+    "Radiation at the model's temperatures, in W/m2\n" + edges,
+  ]
+
+  if flux_difference_table(compared) is some(section) { sections.push(section) }
+  sections
 }
 
 fn headline(summary: Summary) -> List<List<Text>> {
@@ -80,46 +92,56 @@ fn convecting_regions(summary: Summary) -> Text {
     .join(", ")
 }
 
-fn layer_table(layers: [Layer<Mixing>]) -> Text {
+// `headings` has the two lines that head the detail's columns, and `cells` fills those columns in.
+fn layer_table<Detail>(
+  layers: [Layer<Detail>],
+  headings: [List<Text>; 2],
+  cells: fn(Detail) -> List<Text>,
+) -> Text {
   var rows: List<List<Text>> = [
-    ["layer", "pressure", "temperature", "label", "vapor", "solar", "infrared"],
-    ["", "hPa", "K", "", "kg/kg", "K/day", "K/day"],
+    ["layer", "pressure", "temperature"] + headings[0] + ["vapor", "solar", "infrared"],
+    ["", "hPa", "K"] + headings[1] + ["kg/kg", "K/day", "K/day"],
   ]
 
   for index, layer in layers {
-    rows.push([
-      "{index + 1}",
-      pressure(layer.pressure_hpa),
-      fixed(layer.temperature_k),
-      "{layer.detail.value.label.name}",
-      scientific(layer.vapor_kg_kg),
-      fixed(layer.solar_heating_k_day),
-      fixed(layer.infrared_heating_k_day),
-    ])
+    rows.push(
+      ["{index + 1}", pressure(layer.pressure_hpa), fixed(layer.temperature_k)]
+        + cells(layer.detail.value)
+        + [
+          scientific(layer.vapor_kg_kg),
+          fixed(layer.solar_heating_k_day),
+          fixed(layer.infrared_heating_k_day),
+        ]
+    )
   }
 
-  "Layers\n" + numbers(rows)
+  numbers(rows)
 }
 
-fn edge_table(edges: [Edge<Balance>]) -> Text {
+// `headings` and `cells` are as in `layer_table`.
+fn edge_table<Detail>(
+  edges: [Edge<Detail>],
+  headings: [List<Text>; 2],
+  cells: fn(Detail) -> List<Text>,
+) -> Text {
   var rows: List<List<Text>> = [
-    ["pressure", "solar", "solar", "infrared", "infrared", "convective", "net"],
-    ["hPa", "down", "up", "down", "up", "up", "down"],
+    ["pressure", "solar", "solar", "infrared", "infrared"] + headings[0],
+    ["hPa", "down", "up", "down", "up"] + headings[1],
   ]
 
   for edge in edges {
-    rows.push([
+    common: List<Text> = [
       pressure(edge.pressure_hpa),
       fixed(edge.solar_down_w_m2),
       fixed(edge.solar_up_w_m2),
       fixed(edge.infrared_down_w_m2),
       fixed(edge.infrared_up_w_m2),
-      fixed(edge.detail.value.convective_up_w_m2),
-      fixed(edge.detail.value.net_down_w_m2),
-    ])
+    ]
+
+    rows.push(common + cells(edge.detail.value))
   }
 
-  "Energy flows at the edges, in W/m2\n" + numbers(rows)
+  numbers(rows)
 }
 
 fn response_facts(response: Response) -> Text {
@@ -184,48 +206,6 @@ fn worst_flux(compared: Comparison) -> Text {
   "{signed(worst.difference_w_m2)} W/m2 in {worst.stream.spectrum} {worst.stream.direction} "
     + "at {pressure(compared.edges[worst.edge].pressure_hpa)} hPa "
     + "(limit {compared.limits.within_w_m2})"
-}
-
-fn model_layer_table(compared: Comparison) -> Text {
-  var rows: List<List<Text>> = [
-    ["layer", "pressure", "temperature", "difference", "unstable", "vapor", "solar", "infrared"],
-    ["", "hPa", "K", "K", "K", "kg/kg", "K/day", "K/day"],
-  ]
-
-  for index, layer in compared.layers {
-    rows.push([
-      "{index + 1}",
-      pressure(layer.pressure_hpa),
-      fixed(layer.temperature_k),
-      signed(layer.detail.value.difference_k),
-      fixed(layer.detail.value.unstable_k),
-      scientific(layer.vapor_kg_kg),
-      fixed(layer.solar_heating_k_day),
-      fixed(layer.infrared_heating_k_day),
-    ])
-  }
-
-  "The model's layers\n" + numbers(rows)
-}
-
-fn model_edge_table(compared: Comparison) -> Text {
-  var rows: List<List<Text>> = [
-    ["pressure", "solar", "solar", "infrared", "infrared", "net"],
-    ["hPa", "down", "up", "down", "up", "down"],
-  ]
-
-  for edge in compared.edges {
-    rows.push([
-      pressure(edge.pressure_hpa),
-      fixed(edge.solar_down_w_m2),
-      fixed(edge.solar_up_w_m2),
-      fixed(edge.infrared_down_w_m2),
-      fixed(edge.infrared_up_w_m2),
-      fixed(edge.detail.value.net_down_w_m2),
-    ])
-  }
-
-  "Radiation at the model's temperatures, in W/m2\n" + numbers(rows)
 }
 
 // It's none if no flux was given.
