@@ -2,6 +2,7 @@
 import ./column { Column }
 import ./equilibrium { Excess, NoEquilibrium }
 import ./feedback
+import ./grid { level_name }
 import ./search { State }
 
 pub fn explain(column: Column, start: State, failure: NoEquilibrium) -> Text {
@@ -22,8 +23,7 @@ pub fn explain(column: Column, start: State, failure: NoEquilibrium) -> Text {
 }
 
 fn describe(column: Column, excess: Excess) -> Text {
-  is_surface = excess.level == column.grid.layer_count()
-  place = if is_surface { "the surface" } else { "layer {excess.level + 1}" }
+  place = level_name(excess.level, column.grid.layer_count())
   if excess.is_too_hot { return "{place} rises above {column.range.high} K" }
   "{place} falls below {column.range.low} K"
 }

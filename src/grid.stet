@@ -43,6 +43,11 @@ pub fn Grid.layer_count(self) -> Int { @edges_hpa.size - 1 }
 
 pub fn Grid.level_count(self) -> Int { @edges_hpa.size }
 
+// What the user is told that a level is. For them, layers count from 1.
+pub fn level_name(level: Int, layer_count: Int) -> Text {
+  if level == layer_count { "the surface" } else { "layer {level + 1}" }
+}
+
 // The pressure at which a level's temperature applies: a layer's middle, or the surface.
 pub fn Grid.pressure_hpa(self, level: Int) -> F64 {
   if level == @layer_count() { return @edges_hpa[level] }

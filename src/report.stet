@@ -4,6 +4,7 @@ import printf
 import unicode
 import ./comparison { Comparison }
 import ./experiment { Results }
+import ./grid { level_name }
 import ./radiation { Stream }
 import ./response { Response }
 import ./rows { Edge, Layer }
@@ -192,12 +193,7 @@ fn comparison_facts(compared: Comparison) -> Text {
 
 fn worst_temperature(compared: Comparison) -> Text {
   worst = compared.worst_temperature()
-  place = if worst.level == compared.layers.size {
-    "the surface"
-  } else {
-    "layer {worst.level + 1}"
-  }
-
+  place = level_name(worst.level, compared.layers.size)
   "{signed(worst.difference_k)} K at {place} (limit {compared.limits.within_k})"
 }
 
