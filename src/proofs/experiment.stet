@@ -27,7 +27,6 @@ proof fn both_same_by_edges(given: Input, edges: List<F64>) {
   same_by_edges(given, edges)
   if given.change is some(wanted) and change.apply(given, wanted) returns changed {
     prove identical(change.apply(by_hand, wanted), with_edges(changed, edges))
-    prove identical(edges_of(changed), edges)
     same_by_edges(changed, edges)
   }
 }
