@@ -1,49 +1,97 @@
 # column-equilibrium
 
-Solves for the temperatures at which sunlight, infrared radiation and convection balance in a single
-column of air. It's a small reference case for checking a large model's physics.
+This command finds the temperatures at which sunlight, infrared radiation and convection balance in a
+single column of air. It's a small reference case for scientists who want to check the physics of a
+large weather model. You describe the column in JSON, and it prints the equilibrium. It can also show
+how the equilibrium responds to a changed absorber, and how far your own model's column is from it.
 
-Build it with `stet build`, which writes tmp/main. Then:
+## A first run
 
-    tmp/main examples/earth.json           # tables
-    tmp/main --json < examples/earth.json  # the same numbers at full precision
-    tmp/main examples/runaway.json         # no equilibrium: says why, and exits with 1
+Build the command with `stet build`, which writes tmp/main. Then give it a column. This one has three
+layers, and one gas that absorbs all infrared alike.
 
-It prints each layer's temperature, label, vapor and heating rates, the energy flows at each edge,
-the top of convection, and the response to a changed absorber. Here's part of the first example,
-whose bands are illustrative and not fitted to spectra:
+```sh
+tmp/main <<'END'
+{
+  "pressure_edges_hpa": [0, 200, 500, 1000],
+  "sunlight_w_m2": 340,
+  "surface_albedo": 0.3,
+  "absorbers_kg_kg": {"gas": 0.001},
+  "infrared_bands": [{"absorption": {"gas": {"m2_kg": 0.1}}}]
+}
+END
+```
 
-    Equilibrium         within 0.001 W/m2 at every edge
-    Incoming            340.000 W/m2
-    Outgoing            340.000 W/m2
-    Surface             286.291 K
-    Top of convection   200.000 hPa
-    ...
-    Response to co2 x 2
-    Forcing             +2.991 W/m2 at the top, +4.761 at the top of convection
-    Surface warming     +2.316 K
+It prints this report:
 
-It exits with 0 for an equilibrium, 1 if none was found, 2 for bad input, 3 if output was lost and 4
-if your model's column differs from the equilibrium.
-A column of 137 layers takes about 0.2 s, one of 500 about 5 s, and one of 1,000 about a minute.
-A column with `humidity` that overheats can take 25 times as long, to see whether feedback did it.
-One whose layers turn to steam one by one takes about 2 s for 160 layers, 40 s for 500 and 10 minutes
-for 1,000.
+```text
+Equilibrium         within 0.001 W/m2 at every edge
+Incoming            340.000 W/m2
+Outgoing            340.000 W/m2
+Surface             286.061 K
+Top of convection   500.000 hPa
+Convecting regions  500.000 to 1000.000 hPa
 
-A layer is **pure steam** when the vapor pressure that `humidity` gives it reaches its own pressure,
-as one relative humidity can under a high top. If either equilibrium of a printed report has such a
-layer, standard error names the highest. The report and the exit code are the same as without it.
+Layers
+layer  pressure  temperature       label  vapor  solar  infrared
+            hPa            K              kg/kg  K/day     K/day
+    1   100.000      222.492   radiative      0  0.000     0.000
+    2   350.000      240.115   radiative      0  0.000     0.000
+    3   750.000      270.824  convective      0  0.000    -1.266
 
-    column-equilibrium: warning: humidity makes pure steam in layer 1
+Energy flows at the edges, in W/m2
+pressure    solar    solar  infrared  infrared  convective    net
+     hPa     down       up      down        up          up   down
+   0.000  340.000  102.000     0.000   238.000       0.000  0.000
+ 200.000  340.000  102.000    39.907   277.907       0.000  0.000
+ 500.000  340.000  102.000    99.071   337.071       0.000  0.000
+1000.000  340.000  102.000   216.688   379.703      74.985  0.000
+```
 
-## Input
+The first lines say that as much energy leaves the column as enters it. The table of layers runs from
+the top down, and gives each one's temperature, label, vapor and heating rates. Here only the lowest
+layer convects. The last table gives the energy that crosses each edge.
+
+## Running it
+
+The command reads the file that you name, or else standard input. With `--json`, it prints the same
+numbers at full precision, in place of the tables.
+
+To see the response to a changed absorber, give the input a `change`. The file examples/earth.json
+doubles the CO2 of a humid column of 16 layers. Its bands are illustrative, and aren't fitted to spectra.
+
+```sh
+tmp/main examples/earth.json | grep -A 2 '^Response'
+```
+
+```text
+Response to co2 x 2
+Forcing             +2.991 W/m2 at the top, +4.761 at the top of convection
+Surface warming     +2.316 K
+```
+
+If the column or the changed one has no equilibrium, the command says why on standard error, and prints
+no profile and no comparison. That's what happens with examples/runaway.json, which moisture feedback
+overheats.
+
+| Exit code | Meaning |
+|-|-|
+| 0 | An equilibrium was found, and your model agrees with it if you gave one. |
+| 1 | No equilibrium was found. |
+| 2 | The input is bad. |
+| 3 | The output was lost. |
+| 4 | Your model's column differs from the equilibrium. |
+
+The last section of this page says [what's proved and what's only tested](#how-far-to-trust-it).
+
+## The input
 
 The input is JSON, and an unknown field is an error. Layers count from the top down. A *profile* is
 a list with a number from 0 to 1 for each layer, or one such number for them all.
 
 | Field | Meaning | Default |
 |-|-|-|
-| `pressure_edges_hpa` | The edges of the layers, strictly rising from the top to the surface | required, unless you give levels |
+| `pressure_edges_hpa` | The edges of the layers, strictly rising from the top to the surface. A list that starts at the surface is refused | required, unless you give levels |
 | `pressure_levels_hpa`, `surface_pressure_hpa` | Together, in place of the edges: a pressure for each layer, and the surface's. See below | none |
 | `sunlight_w_m2` | Sunlight on a horizontal surface at the top | required |
 | `cos_zenith` | The slant of the sun's beam. It doesn't scale the sunlight | 0.5 |
@@ -61,7 +109,10 @@ a list with a number from 0 to 1 for each layer, or one such number for them all
 An `absorption` is `{"name": {"m2_kg": 0.1, "pressure_exponent": 0}}`, for each absorber that acts in
 the band. The exponent may be left out.
 
-## Giving levels in place of edges
+### Giving levels in place of edges
+
+If you have a pressure for each layer and don't know the edges, give those levels and the surface's
+pressure:
 
     "pressure_levels_hpa": [100, 300, 700],
     "surface_pressure_hpa": 1000,
@@ -72,23 +123,52 @@ Profiles have a value for each level, and a model's fluxes have one more.
 
 The levels have to be above 0 and rise strictly from the top down, and the surface pressure has to be
 more than the last of them. That's so even where levels out of order would give edges that are in order.
+Levels so close together that two edges round to the same number are bad input too.
 
 **A layer's pressure can differ from the level that you gave.** It's still the mean of the layer's
 edges, which is 100, 350 and 750 here, and that's where its temperature applies, and your model's
 too. If you know your model's edges, it's better compared by those.
 
+### Pure steam
+
+A layer is pure steam when the vapor pressure that `humidity` gives it reaches its own pressure. That
+can happen if you give one relative humidity to a column with a high top. If either equilibrium of a
+printed report has such a layer, a warning on standard error names the highest. The report and the exit
+code are the same as without it.
+
+    column-equilibrium: warning: humidity makes pure steam in layer 1
+
 ## Comparing your model
 
-With `model`, the report ends with a comparison against the column before any `change`:
+If the input has a `model`, the report ends with a comparison against the column before any `change`.
+This is the first run's column again, with a model's temperatures and one of its fluxes:
 
-    Comparison with the model
-    Verdict            differs
-    Worst temperature  -4.617 K at layer 2 (limit 1)
-    Worst flux         +4.578 W/m2 in infrared up at 500.000 hPa (limit 1)
-    Model's surface    288.000 K, difference +1.340 K
-    ...
+```sh
+tmp/main <<'END' | grep -A 4 '^Comparison'
+{
+  "pressure_edges_hpa": [0, 200, 500, 1000],
+  "sunlight_w_m2": 340,
+  "surface_albedo": 0.3,
+  "absorbers_kg_kg": {"gas": 0.001},
+  "infrared_bands": [{"absorption": {"gas": {"m2_kg": 0.1}}}],
+  "model": {
+    "temperatures_k": [222, 243, 271],
+    "surface_temperature_k": 286,
+    "infrared_up_w_m2": [238, 279, 339, 379]
+  }
+}
+END
+```
 
-That's from src/golden/models/unstable.json.
+```text
+Comparison with the model
+Verdict            differs
+Worst temperature  +2.885 K at layer 2 (limit 1)
+Worst flux         -2.769 W/m2 in infrared up at 200.000 hPa (limit 1)
+Model's surface    286.000 K, difference -0.061 K
+```
+
+Tables of the model's layers, radiation and flux differences follow those lines.
 
 **A sound model can differ from the reference.** The reference may be one of several equilibria,
 which can be tens of kelvins apart, or one that a real column would oscillate around. The run
@@ -147,24 +227,38 @@ a temperature by over 5%. If the column hasn't settled, it starts again with up 
   column's. That's the one that's printed, or judged out of range. It happened in about 1 of 200 random
   columns whose vapor absorbs sunlight, and in a fine grid of steamy layers. A layer can be off by over
   100 K. It can also land on a balance that a real column would oscillate around.
-- **A level that cools past 20 K waits there** until the column warms it again, and is out of range if
-  it never does. It comes back sooner than it would from further down, which could matter only where
-  there are several equilibria.
-- **A level that passes 100,000 K counts as heating without end,** though vapor might have come to
-  shade it.
+- **A layer or the surface that cools past 20 K waits there** until the column warms it again, and is
+  out of range if it never does. It comes back sooner than it would from further down, which could
+  matter only where there are several equilibria.
+- **A layer or the surface that passes 100,000 K counts as heating without end,** and so as out of
+  range, though vapor might have come to shade it.
 - **It can't work with numbers that don't fit a float,** as when a layer's only band starts at
   60,000 cm⁻¹ or the sunlight is near 1e308 W/m². It may then say that the temperatures didn't settle.
 
+### How long it takes
+
+A column of 137 layers takes about 0.2 s, one of 500 about 5 s, and one of 1,000 about a minute.
+A column with `humidity` that overheats can take 25 times as long, to see whether feedback did it.
+One whose layers turn to steam one by one takes about 2 s for 160 layers, 40 s for 500 and 10 minutes
+for 1,000.
+
 ## How far to trust it
 
-**Proved,** for every input:
+In short, every run checks that its equilibrium balances within your tolerance, is in range and is
+stable, and it's proved that nothing is reported without that check. The formulas of the physics are
+only tested, and so is whether the search finds an equilibrium when there is one. `stet prove` checks
+the proofs, and `stet test --scripts` runs the tests.
+
+### What's proved
+
+These hold for every input.
 - Edges pass their check just when there are two or more, starting at 0 or above and rising strictly.
   No column is solved on any others.
 - You have to give either the edges alone, or levels and a surface pressure. Anything else is bad input.
   Levels pass their check just when there's one or more, the pressure rises strictly from 0 through
   them to the surface, and rounding leaves each layer some thickness.
-- Levels are turned into edges by the rule above, and any results are just what you'd get by giving
-  those edges yourself. An input that has edges is left as it is.
+- Levels are turned into edges by the rule above, and the results, or the failure to get any, are just
+  what you'd get by giving those edges yourself.
 - The column that's solved has your edges, sunlight, surface, humidity, convection, tolerance,
   range and bands. Its optical depths follow the formula above, and the rest of the spectrum is clear.
 - A change multiplies the absorber that it names by your factor, and alters nothing else in the
@@ -193,7 +287,9 @@ a temperature by over 5%. If the column hasn't settled, it starts again with up 
 - A printed report gets one warning of pure steam just when either equilibrium has such a layer, and
   it's for the highest. No other run gets one.
 
-**Checked on every run,** and it's proved that no equilibrium can skip the check:
+### What's checked on every run
+
+It's proved that no equilibrium can skip these checks.
 - Energy going down and coming up agree within the tolerance, at the top and at every edge, for the
   radiation of the temperatures that are reported. Inside a convecting region, the convective flow is
   taken to be whatever radiation leaves over, so it's the region as a whole that's checked.
@@ -206,27 +302,30 @@ search as given, so they'd hold with a wrong formula for a flux, or a search tha
 **So "no equilibrium" doesn't prove that there's none.** See the search's limits above.
 The tolerance is in W/m², so the check says little about the temperature of a nearly clear layer.
 
-**Only tested:**
-- The physics: a layer's mass and middle pressure, fluxes, vapor, slopes and heating rates. They're
-  compared with exact gray solutions, and whole runs are compared with an independent time-marching
-  model to 1e-4 K. That covers uneven grids of one to six layers, every kind of convection, and a
-  change to each absorber. Five lifts along the moist adiabat are also held to within 1e-6 K of a
-  much finer integration.
-- That a valid input is accepted, that the search finds an equilibrium when there is one, and which
-  one it finds if there are several. Steamy, swinging, smoky and hazy columns with no convection are
-  compared with a march in short steps, and humid grids of up to 220 levels have to settle.
-- That a `model` that's `null` is refused, and the wording of the warning, with its layer's number.
-- That the search goes as far as rounding allows, in thin layers too. Gray columns are held to
-  1e-10 W/m².
-- That a failure gets the right exit code: 1 if no equilibrium was found, 2 for bad input and 3 for
-  lost output.
-- The message when there's no equilibrium: that it gives the cause that was found, names the right
-  level, and has feedback judged at each end of the range, from where that column's search started.
-- The rest of the comparison: the worst differences, how unstable a layer is, and the temperatures,
-  vapor, heating rates and fluxes that it lists. All but the worst are checked against the
+### What's only tested
+
+- The physics is only tested. That means a layer's mass and middle pressure, and the fluxes, vapor,
+  slopes and heating rates. They're compared with exact gray solutions, and whole runs are compared with
+  an independent time-marching model to 1e-4 K. That covers uneven grids of one to six layers, every
+  kind of convection, and a change to each absorber. Five lifts along the moist adiabat are also held to
+  within 1e-6 K of a much finer integration.
+- Tests show that a valid input is accepted, that the search finds an equilibrium when there is one, and
+  which one it finds if there are several. Steamy, swinging, smoky and hazy columns with no convection
+  are compared with a march in short steps, and humid grids of up to 220 layers have to settle.
+- Gray columns are held to 1e-10 W/m², to test that the search goes as far as rounding allows, in thin
+  layers too.
+- The exit codes of failures are tested: 1 if no equilibrium was found, 2 for bad input and 3 for lost
+  output.
+- When there's no equilibrium, tests check that the message gives the cause that was found and names
+  the right layer or the surface. They also check that feedback is judged at each end of the range, from
+  where that column's search started.
+- The rest of the comparison is tested: the worst differences, how unstable a layer is, and the
+  temperatures, vapor, heating rates and fluxes that it lists. All but the worst are checked against the
   independent model.
-- That the numbers from `--json` are accepted as a `model` and give differences of 0, with or without
-  their vapor.
-- That each of your levels lies in its own layer, and which field a mistake in the pressures names.
-- Reading the file and its JSON, listing the convecting regions, and laying the report out as tables
-  or JSON, including the verdict's word.
+- Tests show that the numbers from `--json` are accepted as a `model` and give differences of 0, with or
+  without their vapor, and that a `model` that's `null` is refused.
+- Tests show that each of your levels lies in its own layer, and which field a mistake in the pressures
+  names.
+- Reading the file and its JSON is only tested, and so are listing the convecting regions and laying the
+  report out as tables or JSON. That includes the verdict's word, and the wording of the steam warning
+  with its layer's number.
